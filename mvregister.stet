@@ -1,0 +1,152 @@
+// A replicated register that keeps every value that no later write has seen.
+//
+// Each write is named by a *dot*: the replica that accepted it, and that replica's count of writes
+// so far. A read returns the current values and a context, which covers the dots that it saw. A
+// write hands that context back, and replaces just the values whose dots it covers.
+
+pub module
+
+must only panic explicitly
+
+// A replica's first write is number 1.
+type Counter = Int where it >= 1
+
+// The name of one write.
+data Dot<R: Key + Ordered + Copy + Owned> { replica: R, counter: Counter }
+
+// What a read saw, as a version vector: each dot here stands for itself and for all of its
+// replica's earlier writes. Use a context only with the register that it came from, or with another
+// replica's copy of that register.
+pub type Context<R: Key + Ordered + Copy + Owned> { latest: List<Dot<R>> }
+
+Context is Equal
+
+// The context of a writer who has read nothing. A write with it replaces no value.
+pub fn Context.empty() -> Context<R> { Context { latest: [] } }
+
+// What a register knows of one replica's writes. It has seen those numbered 1 to `counter`, and
+// `values` holds the last few, oldest first. A context that covers a write also covers that
+// replica's earlier ones, so the survivors never have gaps, and their dots needn't be stored.
+data Entry<R: Key + Ordered + Copy + Owned, V: Owned> {
+  replica: R,
+  counter: Counter,
+  values: List<V>,
+} where values.size <= counter
+
+// The writes numbered up to this one have been replaced.
+fn Entry.replaced(self) -> Int { @counter - @values.size }
+
+// Keeps the values that neither entry knows to be replaced.
+fn Entry.merge(edit self, take other: Entry<R, V>) {
+  counter = max(@counter, other.counter)
+  survivors = counter - max(@replaced(), other.replaced())
+  unseen = min(counter - @counter, survivors)
+  discarded = @values.size + unseen - survivors
+
+  var values = @values.take()
+  values.remove_range(0, discarded)
+  values.append(other.values.split_off(other.values.size - unseen))
+  if discarded > survivors { values.shrink_to_fit() }  // A settled conflict gives its memory back.
+  @counter = counter
+  @values = values
+}
+
+// One replica's copy of a register, where R identifies a replica and V is the value's type. R has
+// to be a Key only to rule out floats, since a NaN has no place in their order.
+//
+// The entries are sorted by replica, so registers that know the same writes are equal.
+pub type Register<R: Key + Ordered + Copy + Owned, V: Owned> { entries: List<Entry<R, V>> }
+
+Register is Equal
+
+// The current values, and the context to hand back with a write that replaces them. There are
+// several values if writes conflict, and none before the first write.
+pub data Reading<R: Key + Ordered + Copy + Owned, V> { values: List<V>, context: Context<R> }
+
+// Why a write was refused.
+pub type WriteError =
+  // The context has seen writes by this replica that the register hasn't. Either the register was
+  // rolled back, two replicas share an identifier, or the context is from another register.
+  | context_ahead
+  // This replica's counter is at the largest Int, which in practice takes a forged context.
+  | counter_exhausted
+
+WriteError is Shown {
+  fn text(self) -> LogLine {
+    match self {
+      :context_ahead => "the context has seen writes by this replica that its register hasn't"
+      :counter_exhausted => "this replica can't number any more writes to the register"
+    }
+  }
+}
+
+// A register that has never been written.
+pub fn Register.new() -> Register<R, V> { Register { entries: [] } }
+
+// Returns copies of the current values, ordered by the replica that accepted them and then oldest
+// first, so that replicas which agree list them alike.
+pub fn Register.read<R, V: Owned + Copy>(self) -> Reading<R, V> {
+  Reading { values: @entries.flat_map(entry => copy entry.values), context: @context() }
+}
+
+// This is private so that a context always comes with the values that it covers. One that was taken
+// alone, say just after a write, could replace values that its holder never saw.
+fn Register.context(self) -> Context<R> {
+  Context { latest: @entries.map(entry => Dot { replica: entry.replica, counter: entry.counter }) }
+}
+
+// Stores a value, and discards those that the context covers, including any that only arrive later.
+// The context may come from a read at any replica. `replica` identifies the one that holds this
+// copy of the register, and no other copy may be written under that identifier.
+pub fn Register.write(edit self, replica: R, context: Context<R>, take value: V) fails WriteError {
+  written = if position_of(@entries, replica) is some(at) { @entries[at].counter } else { 0 }
+  if context.latest.any(dot => dot.replica == replica and dot.counter > written) {
+    fail :context_ahead
+  }
+
+  if written == Int.max_value() { fail :counter_exhausted }
+
+  @absorb(context.latest.map(dot => Entry {
+    replica: dot.replica,
+    counter: dot.counter,
+    values: [],
+  }))
+
+  @append(replica, value)
+}
+
+// Stores a value as the replica's next write.
+fn Register.append(edit self, replica: R, take value: V) {
+  at = @entries.partition_point(entry => entry.replica < replica)
+  if at < @entries.size and @entries[at].replica == replica {
+    @entries[at].counter += 1
+    @entries[at].values.push(value)
+  } else {
+    @entries.insert(at, Entry { replica, counter: 1, values: [value] })
+  }
+}
+
+// Merges in entries that are sorted by replica.
+fn Register.absorb(edit self, take incoming: List<Entry<R, V>>) {
+  // New replicas are added together, since inserting each in its place would take quadratic time.
+  var newcomers = List<Entry<R, V>>()
+  for entry in take incoming {
+    if position_of(@entries, entry.replica) is some(at) {
+      @entries[at].merge(entry)
+    } else {
+      newcomers.push(entry)
+    }
+  }
+
+  if newcomers.is_empty() { return }
+  @entries.append(newcomers)
+  @entries.sort_with((a, b) => a.replica < b.replica)
+}
+
+fn position_of<R: Key + Ordered + Copy + Owned, V: Owned>(
+  entries: [Entry<R, V>],
+  replica: R,
+) -> Int? {
+  at = entries.partition_point(entry => entry.replica < replica)
+  if at < entries.size and entries[at].replica == replica { at } else { none }
+}

@@ -1,0 +1,73 @@
+type Note = Register<Text, Text>
+
+test "a new register has no values, and its context is empty" {
+  reading = Note.new().read()
+  expect reading.values.is_empty() and reading.context == Context.empty()
+}
+
+test "a write replaces the value that its writer read" {
+  var note = Note.new()
+  note.write("a", Context.empty(), "tea")
+  note.write("a", note.read().context, "coffee")
+  expect note.read().values == ["coffee"]
+}
+
+test "two clients who write from one old context through one replica both survive" {
+  var note = Note.new()
+  note.write("a", Context.empty(), "tea")
+  seen = note.read().context
+  note.write("a", seen, "coffee")
+  note.write("a", seen, "cocoa")
+  expect note.read().values == ["coffee", "cocoa"]
+}
+
+test "a write replaces only the part of a conflict that its writer read" {
+  var note = Note.new()
+  note.write("a", Context.empty(), "tea")
+  seen = note.read().context
+  note.write("a", Context.empty(), "coffee")
+  note.write("a", seen, "cocoa")
+  expect note.read().values == ["coffee", "cocoa"]
+}
+
+test "equal values from separate writes are both kept" {
+  var note = Note.new()
+  for _ in 0..2 { note.write("a", Context.empty(), "tea") }
+  expect note.read().values == ["tea", "tea"]
+}
+
+test "a replica that was rolled back refuses a context from its lost writes" {
+  var note = Note.new()
+  note.write("a", Context.empty(), "tea")
+  backup = copy note
+  note.write("a", note.read().context, "coffee")
+
+  var restored = copy backup
+  expect restored.write("a", note.read().context, "cocoa") fails :context_ahead
+  expect restored == backup
+
+  // It can carry on under an identifier that has never been used.
+  restored.write("a2", note.read().context, "cocoa")
+  expect restored.read().values == ["cocoa"]
+}
+
+test "a replica's counter never wraps around" {
+  var note = Note { entries: [Entry { replica: "a", counter: Int.max_value() - 1, values: [] }] }
+  note.write("a", Context.empty(), "last")
+  before = copy note
+  expect note.write("a", note.read().context, "too many") fails :counter_exhausted
+  expect note == before and note.read().values == ["last"]
+}
+
+// With plain version vectors, these two clients would add a value with every write.
+test "two clients who take turns from stale contexts leave two values and one entry" {
+  var register = Register<Text, Int>.new()
+  var contexts: List<Context<Text>> = [Context.empty(), Context.empty()]
+  for turn in 0..1000 {
+    register.write("a", contexts[turn % 2], turn)
+    contexts[turn % 2] = register.read().context
+  }
+
+  expect register.read().values == [998, 999]
+  expect register.entries.size == 1 and register.read().context.latest.size == 1
+}
