@@ -126,6 +126,10 @@ fn Register.append(edit self, replica: R, take value: V) {
   }
 }
 
+// Takes in all the writes that another replica's copy has received. A value survives unless one of
+// the two copies knows it to be replaced. Merges may be reordered, regrouped and repeated.
+pub fn Register.merge(edit self, take other: Register<R, V>) { @absorb(other.entries) }
+
 // Merges in entries that are sorted by replica.
 fn Register.absorb(edit self, take incoming: List<Entry<R, V>>) {
   // New replicas are added together, since inserting each in its place would take quadratic time.

@@ -71,3 +71,51 @@ test "two clients who take turns from stale contexts leave two values and one en
   expect register.read().values == [998, 999]
   expect register.entries.size == 1 and register.read().context.latest.size == 1
 }
+
+fn written_at(replica: Str, value: Str) -> Note {
+  var note = Note.new()
+  note.write(replica, Context.empty(), value)
+  note
+}
+
+test "concurrent writes at two replicas both survive, in the same order on each" {
+  var a = written_at("a", "tea"), b = written_at("b", "coffee")
+  a.merge(b)
+  b.merge(a)
+  expect a.read().values == ["tea", "coffee"] and a == b
+}
+
+test "a replaced value doesn't come back from a stale replica" {
+  stale = written_at("a", "tea")
+  var note = Note.new()
+  note.merge(stale)
+  note.write("b", note.read().context, "coffee")
+  note.merge(stale)
+  expect note.read().values == ["coffee"]
+}
+
+test "a write replaces a value that reaches its replica only afterward" {
+  var a = written_at("a", "tea"), b = Note.new()
+  b.write("b", a.read().context, "coffee")
+  b.merge(a)
+  a.merge(b)
+  expect b.read().values == ["coffee"] and a == b
+}
+
+test "a write keeps a value at its replica that its writer didn't read" {
+  a = written_at("a", "tea")
+  var b = written_at("b", "coffee")
+  b.write("b", a.read().context, "cocoa")
+  b.merge(a)
+  expect b.read().values == ["coffee", "cocoa"]
+}
+
+test "one merge can drop a replica's old value, keep another and add a new one" {
+  var a = written_at("a", "tea")
+  seen = a.read().context
+  a.write("a", Context.empty(), "coffee")
+  var b = copy a
+  a.write("a", seen, "cocoa")
+  b.merge(a)
+  expect b.read().values == ["coffee", "cocoa"]
+}
