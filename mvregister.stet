@@ -89,6 +89,12 @@ pub fn Register.read<R, V: Owned + Copy>(self) -> Reading<R, V> {
   Reading { values: @entries.flat_map(entry => copy entry.values), context: @context() }
 }
 
+// Reads what `view` makes of each value, in the same order. Use it for values that are too large to
+// copy, or that can't be copied.
+pub fn Register.read_as<R, V, U>(self, view: fn(V) -> U) -> Reading<R, U> {
+  Reading { values: @entries.flat_map(entry => entry.values.map(view)), context: @context() }
+}
+
 // This is private so that a context always comes with the values that it covers. One that was taken
 // alone, say just after a write, could replace values that its holder never saw.
 fn Register.context(self) -> Context<R> {
@@ -113,6 +119,23 @@ pub fn Register.write(edit self, replica: R, context: Context<R>, take value: V)
   }))
 
   @append(replica, value)
+}
+
+// If there are two or more values, replaces them with what `combine` makes of them, and returns
+// true. If `combine` fails, nothing changes.
+//
+// This is a write like any other. If two replicas resolve a conflict at once, their results
+// conflict in turn, so `combine` should cope with values that overlap, as a union does and a sum
+// doesn't.
+pub fn Register.resolve<R, V: Owned + Copy, E>(
+  edit self,
+  replica: R,
+  combine: fn([V]) -> V fails E,
+) -> ignorable Bool fails WriteError | E {
+  reading = @read()
+  if reading.values.size < 2 { return false }
+  @write(replica, reading.context, combine(reading.values))
+  true
 }
 
 // Stores a value as the replica's next write.

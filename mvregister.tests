@@ -119,3 +119,58 @@ test "one merge can drop a replica's old value, keep another and add a new one" 
   b.merge(a)
   expect b.read().values == ["coffee", "cocoa"]
 }
+
+fn conflict() -> Note {
+  var note = written_at("a", "tea")
+  note.merge(written_at("b", "coffee"))
+  note
+}
+
+test "resolving replaces the conflict everywhere, and keeps a value that it didn't see" {
+  var note = conflict()
+  expect note.resolve("a", values => values.join(" or "))
+  note.merge(conflict())
+  note.merge(written_at("c", "cocoa"))
+  expect note.read().values == ["tea or coffee", "cocoa"]
+}
+
+test "resolving writes nothing if there's no conflict" {
+  before = each(Note.new(), written_at("a", "tea"))
+  var note = copy before
+  expect not note.resolve("a", _ => "unwanted")
+  expect note == before
+}
+
+data Undecided {}
+
+fn give_up(_values: [Text]) -> Text { fail Undecided {} }
+
+test "a resolver that fails leaves the conflict as it was" {
+  var note = conflict()
+  expect note.resolve("a", give_up) fails Undecided {}
+  expect note == conflict()
+}
+
+test "two replicas that resolve at once conflict again, until one of them resolves that" {
+  var a = conflict(), b = conflict()
+  a.resolve("a", values => values[0])
+  b.resolve("b", values => values[0])
+  a.merge(b)
+  expect a.read().values == ["tea", "tea"]
+  a.resolve("a", values => values[0])
+  b.merge(a)
+  expect b.read().values == ["tea"]
+}
+
+unique type Ticket { seat: Int }
+
+test "values that can't be copied or compared are written, merged and read" {
+  var a = Register<(Text, u8), Ticket>.new(), b = Register<(Text, u8), Ticket>.new()
+  a.write(("east", 1), Context.empty(), Ticket { seat: 12 })
+  b.write(("east", 2), Context.empty(), Ticket { seat: 14 })
+  a.merge(b)
+  reading = a.read_as(ticket => ticket.seat)
+  expect reading.values == [12, 14]
+  a.write(("east", 1), reading.context, Ticket { seat: 16 })
+  expect a.read_as(ticket => ticket.seat).values == [16]
+}

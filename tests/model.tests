@@ -9,6 +9,7 @@ type Client = Int where 0 <= it < 3
 type Step =
   | look(client: Client, at: Replica)
   | write(client: Client, at: Replica)
+  | resolve(at: Replica)
   | send(from: Replica)
   // Picks one of the states that were ever sent, so they arrive late, twice and out of order.
   | deliver(pick: u8, to: Replica)
@@ -49,6 +50,17 @@ fn World.run(edit self, step: Step) {
       @nodes[at].register.write(at, @sessions[client].context, @writes)
       @nodes[at].model.received.add(@writes)
       @nodes[at].model.seen.add_all(@sessions[client].seen)
+    }
+    :resolve(at) => {
+      @writes += 1
+      edit node = @nodes[at]
+      has_conflict = node.model.current().size > 1
+      value = @writes
+      expect node.register.resolve(at, _ => value) == has_conflict
+      if has_conflict {
+        node.model.seen.add_all(node.model.received)
+        node.model.received.add(value)
+      }
     }
     :send(from) => @sent.push(@nodes[from])
     :deliver(pick, to) => if not @sent.is_empty() {
@@ -97,11 +109,12 @@ test "the replicas agree with the model through a long history" (seed: u64) {
   for _ in 0..200 {
     client = rng.below(3)
     replica = rng.below(4)
-    world.run(match rng.below(8) {
+    world.run(match rng.below(9) {
       0 | 1 => :look(client, replica)
       2 | 3 | 4 => :write(client, replica)
       5 => :send(replica)
       6 => :deliver(u8(rng.below(256)), replica)
+      7 => :resolve(replica)
       else => :sync(rng.below(4), replica)
     })
 
