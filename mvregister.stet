@@ -8,6 +8,9 @@ pub module
 
 must only panic explicitly
 
+import bytes { Bytes }
+import json { Json }
+
 // A replica's first write is number 1.
 type Counter = Int where it >= 1
 
@@ -18,8 +21,12 @@ data Dot<R: Key + Ordered + Copy + Owned> { replica: R, counter: Counter }
 // replica's earlier writes. Use a context only with the register that it came from, or with another
 // replica's copy of that register.
 pub type Context<R: Key + Ordered + Copy + Owned> { latest: List<Dot<R>> }
+  claim every i in 1..@latest.size { @latest[i - 1].replica < @latest[i].replica },
+    "must list each replica once, in order"
 
 Context is Equal
+pub Context<R: Key + Ordered + Copy + Owned + Json> is Json
+pub Context<R: Key + Ordered + Copy + Owned + Bytes<For>> is Bytes
 
 // The context of a writer who has read nothing. A write with it replaces no value.
 pub fn Context.empty() -> Context<R> { Context { latest: [] } }
@@ -31,7 +38,7 @@ data Entry<R: Key + Ordered + Copy + Owned, V: Owned> {
   replica: R,
   counter: Counter,
   values: List<V>,
-} where values.size <= counter
+} where values.size <= counter, "can't have more values than writes"
 
 // The writes numbered up to this one have been replaced.
 fn Entry.replaced(self) -> Int { @counter - @values.size }
@@ -56,12 +63,19 @@ fn Entry.merge(edit self, take other: Entry<R, V>) {
 //
 // The entries are sorted by replica, so registers that know the same writes are equal.
 pub type Register<R: Key + Ordered + Copy + Owned, V: Owned> { entries: List<Entry<R, V>> }
+  claim every i in 1..@entries.size { @entries[i - 1].replica < @entries[i].replica },
+    "must list each replica once, in order"
 
 Register is Equal
+pub Register<R: Key + Ordered + Copy + Owned + Json, V: Owned + Json> is Json
+pub Register<R: Key + Ordered + Copy + Owned + Bytes<For>, V: Owned + Bytes<For>> is Bytes
 
 // The current values, and the context to hand back with a write that replaces them. There are
 // several values if writes conflict, and none before the first write.
 pub data Reading<R: Key + Ordered + Copy + Owned, V> { values: List<V>, context: Context<R> }
+
+pub Reading<R: Key + Ordered + Copy + Owned + Json, V: Json> is Json
+pub Reading<R: Key + Ordered + Copy + Owned + Bytes<For>, V: Bytes<For>> is Bytes
 
 // Why a write was refused.
 pub type WriteError =

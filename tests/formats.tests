@@ -1,0 +1,82 @@
+// Registers travel between replicas, and contexts go to clients and back.
+import bytes
+import json
+import mvregister { Context, Reading, Register }
+
+type Note = Register<Text, Text>
+
+fn sample() -> Note {
+  var a = Note.new(), b = Note.new()
+  a.write("a", Context.empty(), "tea")
+  b.write("b", a.read().context, "coffee")
+  b.write("b", a.read().context, "cocoa")
+  b
+}
+
+test "the JSON of a register and of a reading is as documented" {
+  expect json.encode(sample())
+    == `{"entries":[{"replica":"a","counter":1,"values":[]},`
+      + `{"replica":"b","counter":2,"values":["coffee","cocoa"]}]}`
+  expect json.encode(sample().read())
+    == `{"values":["coffee","cocoa"],`
+      + `"context":{"latest":[{"replica":"a","counter":1},{"replica":"b","counter":2}]}}`
+}
+
+type Replica = Int where 0 <= it < 3
+
+test "registers and readings read back as they were" (writes: List<(Replica, Bool, Text?)>) {
+  var register = Register<Int, Text?>.new()
+  for (replica, has_read, value) in writes {
+    context = if has_read { register.read().context } else { Context.empty() }
+    register.write(replica, context, value)
+  }
+
+  expect json.decode<Register<Int, Text?>>(json.encode(register)) == register
+  expect bytes.try_decode<Register<Int, Text?>>(bytes.encode(register)) == register
+  reading = register.read()
+  expect json.decode<Reading<Int, Text?>>(json.encode(reading)) == reading
+  expect bytes.try_decode<Reading<Int, Text?>>(bytes.encode(reading)) == reading
+}
+
+test "a context that went to a client as text still replaces what it read" {
+  var note = sample()
+  token = json.encode(note.read().context)
+  note.write("b", json.decode<Context<Text>>(token), "water")
+  expect note.read().values == ["water"]
+}
+
+test "a malformed context is rejected" {
+  dots = each(
+    `{"replica":"b","counter":1},{"replica":"a","counter":1}`,
+    `{"replica":"a","counter":1},{"replica":"a","counter":2}`,
+    `{"replica":"a","counter":0}`,
+    `{"replica":"a","counter":-1}`,
+    `{"replica":"a","counter":9223372036854775808}`,
+  )
+
+  expect json.try_decode<Context<Text>>(`{"latest":[` + dots + "]}") is none
+}
+
+test "a malformed register is rejected" {
+  entries = each(
+    `{"replica":"b","counter":1,"values":[]},{"replica":"a","counter":1,"values":[]}`,
+    `{"replica":"a","counter":1,"values":[]},{"replica":"a","counter":2,"values":[]}`,
+    `{"replica":"a","counter":0,"values":[]}`,
+    `{"replica":"a","counter":1,"values":["tea","coffee"]}`,
+  )
+
+  expect json.try_decode<Note>(`{"entries":[` + entries + "]}") is none
+}
+
+// These have a register's fields, but none of its rules.
+data LooseEntry { replica: Text, counter: Int, values: List<Text> }
+data LooseRegister is bytes.Bytes { entries: List<LooseEntry> }
+
+test "bytes are read as a register exactly if they keep its rules" {
+  values = List<Text>.filled(each(0..=2), "tea")
+  first = LooseEntry { replica: "b", counter: each(-1..=2), values }
+  second = LooseEntry { replica: each("a", "b", "c"), counter: 1, values: [] }
+  is_sound = first.counter >= max(1, first.values.size) and second.replica == "c"
+  encoded = bytes.encode(LooseRegister { entries: [first, second] })
+  expect (bytes.try_decode<Note>(encoded) is not none) == is_sound
+}
