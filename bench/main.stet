@@ -1,0 +1,66 @@
+// Times the register on a usual load, and on loads with very many replicas or conflicting values.
+import bytes
+import mvregister { Context, Register }
+
+type Numbers = Register<Int, Int>
+
+const million = 1_000_000
+
+fn timed<E>(title: Str, work: fn() -> Numbers fails E) fails E {
+  start = Clock.monotonic()
+  register = work()
+  elapsed = Clock.monotonic() - start
+  size = bytes.encode(register).size
+  Console.print("{title}: {elapsed.ms()} ms, {register.read().values.size} values, {size} bytes")
+}
+
+// Each replica in turn reads, writes and sends its state to the next.
+fn take_turns(replicas: Int, turns: Int) -> Numbers {
+  var copies = List.filled(replicas, Numbers.new())
+  for turn in 0..turns {
+    at = turn % replicas
+    copies[at].write(at, copies[at].read().context, turn)
+    copies[(at + 1) % replicas].merge(copy copies[at])
+  }
+
+  copies[turns % replicas]
+}
+
+fn from_one_old_context(writes: Int) -> Numbers {
+  var register = Numbers.new()
+  register.write(0, Context.empty(), 0)
+  seen = register.read().context
+  for value in 0..writes { register.write(0, seen, value) }
+  register
+}
+
+// Has a value from each of the replicas first, first + 2, first + 4 and so on.
+fn alternate_replicas(first: Int, count: Int) -> Numbers {
+  var register = Numbers.new()
+  for i in 0..count { register.write(first + 2 * i, Context.empty(), i) }
+  register
+}
+
+fn main() {
+  timed("1M reads, writes and merges on 5 replicas", () => take_turns(5, million))
+  timed("1M writes from one old context", () => from_one_old_context(million))
+  timed("the same, and then resolved", () => {
+    var register = from_one_old_context(million)
+    register.resolve(0, values => values.size)
+    register
+  })
+
+  timed("1M replicas, merged, decoded and resolved", () => {
+    var register = alternate_replicas(0, million / 2)
+    register.merge(alternate_replicas(1, million / 2))
+    register = bytes.try_decode<Numbers>(bytes.encode(register)) else panic("it was just encoded")
+    register.resolve(0, values => values.size)
+    register
+  })
+
+  timed("10K replicas, merged in one at a time", () => {
+    var register = Numbers.new()
+    for replica in reverse 0..10_000 { register.merge(alternate_replicas(replica, 1)) }
+    register
+  })
+}

@@ -1,0 +1,44 @@
+// A notes app on two devices, which edit a shopping list while they're offline. Each device keeps
+// one register for the note, and a key-value store would keep one for each key.
+import json
+import mvregister { Context, Register }
+
+// Devices are identified by name, and the note is a list of items.
+type Note = Register<Text, List<Text>>
+
+fn show(heading: Str, note: Note) {
+  Console.print(heading)
+  for items in note.read().values { Console.print("  {items.join(", ")}") }
+}
+
+// Any transport will do, even one that loses, repeats or reorders its messages.
+fn send(from: Note, edit to: Note) {
+  message = json.encode(from)
+  to.merge(json.decode<Note>(message))
+}
+
+fn every_item(versions: [List<Text>]) -> List<Text> { Set.of(versions.flatten()).keys() }
+
+fn main() {
+  var laptop = Note.new(), phone = Note.new()
+  laptop.write("laptop", Context.empty(), ["bread"])
+  send(laptop, edit phone)
+
+  // An editor keeps the context from when it opened the note, and hands it back when it saves. A
+  // context that was read just before saving could cover edits that the user never saw.
+  on_laptop = laptop.read()
+  on_phone = phone.read()
+  laptop.write("laptop", on_laptop.context, ["bread", "eggs"])
+  phone.write("phone", on_phone.context, ["bread", "milk"])
+  stale = copy phone
+
+  send(phone, edit laptop)
+  show("Back online, the laptop has both edits:", laptop)
+
+  laptop.resolve("laptop", every_item)
+  send(laptop, edit phone)
+  show("The laptop combines them, and the phone gets the result:", phone)
+
+  send(stale, edit laptop)
+  show("An old message arrives again, and changes nothing:", laptop)
+}
