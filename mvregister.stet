@@ -119,20 +119,28 @@ fn Register.context(self) -> Context<R> {
 // The context may come from a read at any replica. `replica` identifies the one that holds this
 // copy of the register, and no other copy may be written under that identifier.
 pub fn Register.write(edit self, replica: R, context: Context<R>, take value: V) fails WriteError {
-  written = if position_of(@entries, replica) is some(at) { @entries[at].counter } else { 0 }
-  if context.latest.any(dot => dot.replica == replica and dot.counter > written) {
-    fail :context_ahead
-  }
-
+  covered = Register<R, V>.having_replaced(context)
+  written = @counter_of(replica)
+  if covered.counter_of(replica) > written { fail :context_ahead }
   if written == Int.max_value() { fail :counter_exhausted }
-
-  @absorb(context.latest.map(dot => Entry {
-    replica: dot.replica,
-    counter: dot.counter,
-    values: [],
-  }))
-
+  @merge(covered)
   @append(replica, value)
+}
+
+// A register that has no values, and knows that every write which the context covers is replaced.
+fn Register.having_replaced(context: Context<R>) -> Register<R, V> {
+  Register {
+    entries: context.latest.map(dot => Entry {
+      replica: dot.replica,
+      counter: dot.counter,
+      values: [],
+    }),
+  }
+}
+
+// How many of a replica's writes the register has seen.
+fn Register.counter_of(self, replica: R) -> Int {
+  if position_of(@entries, replica) is some(at) { @entries[at].counter } else { 0 }
 }
 
 // If there are two or more values, replaces them with what `combine` makes of them, and returns
@@ -165,13 +173,10 @@ fn Register.append(edit self, replica: R, take value: V) {
 
 // Takes in all the writes that another replica's copy has received. A value survives unless one of
 // the two copies knows it to be replaced. Merges may be reordered, regrouped and repeated.
-pub fn Register.merge(edit self, take other: Register<R, V>) { @absorb(other.entries) }
-
-// Merges in entries that are sorted by replica.
-fn Register.absorb(edit self, take incoming: List<Entry<R, V>>) {
+pub fn Register.merge(edit self, take other: Register<R, V>) {
   // New replicas are added together, since inserting each in its place would take quadratic time.
   var newcomers = List<Entry<R, V>>()
-  for entry in take incoming {
+  for entry in take other.entries {
     if position_of(@entries, entry.replica) is some(at) {
       @entries[at].merge(entry)
     } else {
