@@ -6,6 +6,8 @@
 
 pub module
 
+part terms, proofs/lemmas
+
 must only panic explicitly
 
 import bytes { Bytes }
@@ -45,6 +47,8 @@ fn Entry.replaced(self) -> Int { @counter - @values.size }
 
 // Keeps the values that neither entry knows to be replaced.
 fn Entry.merge(edit self, take other: Entry<R, V>) {
+  claim @is_merge_of(old self, old other)
+
   counter = max(@counter, other.counter)
   survivors = counter - max(@replaced(), other.replaced())
   unseen = min(counter - @counter, survivors)
@@ -140,6 +144,8 @@ fn Register.having_replaced(context: Context<R>) -> Register<R, V> {
 
 // How many of a replica's writes the register has seen.
 fn Register.counter_of(self, replica: R) -> Int {
+  claim result == @seen_from(replica)
+
   if position_of(@entries, replica) is some(at) { @entries[at].counter } else { 0 }
 }
 
@@ -162,6 +168,8 @@ pub fn Register.resolve<R, V: Owned + Copy, E>(
 
 // Stores a value as the replica's next write.
 fn Register.append(edit self, replica: R, take value: V) {
+  proved require @seen_from(replica) < Int.max_value()
+
   at = @entries.partition_point(entry => entry.replica < replica)
   if at < @entries.size and @entries[at].replica == replica {
     @entries[at].counter += 1
@@ -174,25 +182,116 @@ fn Register.append(edit self, replica: R, take value: V) {
 // Takes in all the writes that another replica's copy has received. A value survives unless one of
 // the two copies knows it to be replaced. Merges may be reordered, regrouped and repeated.
 pub fn Register.merge(edit self, take other: Register<R, V>) {
+  claim every replica: R {
+    is_merged(
+      entry_of(@entries, replica),
+      entry_of(old @entries, replica),
+      entry_of(old other.entries, replica),
+    )
+  }
+
+  proof {
+    neighbors_order_all(@entries)
+    neighbors_order_all(other.entries)
+  }
+
   // New replicas are added together, since inserting each in its place would take quadratic time.
+  newcomers = merge_shared(edit @entries, other.entries)
+  if not newcomers.is_empty() { add_sorted(edit @entries, newcomers) }
+}
+
+// Merges each incoming entry into the one for its replica, and returns those that have none.
+fn merge_shared<R: Key + Ordered + Copy + Owned, V: Owned>(
+  edit entries: List<Entry<R, V>>,
+  take incoming: List<Entry<R, V>>,
+) -> List<Entry<R, V>> {
+  proved require is_ascending(entries), is_ascending(incoming)
+  claim is_ascending(entries) and is_ascending(result)
+  claim every replica: R {
+    if entry_of(old entries, replica) is none {
+      entry_of(entries, replica) is none
+        and identical(entry_of(result, replica), entry_of(old incoming, replica))
+    } else {
+      entry_of(result, replica) is none
+        and is_merged(
+          entry_of(entries, replica),
+          entry_of(old entries, replica),
+          entry_of(old incoming, replica),
+        )
+    }
+  }
+
   var newcomers = List<Entry<R, V>>()
-  for entry in take other.entries {
-    if position_of(@entries, entry.replica) is some(at) {
-      @entries[at].merge(entry)
+  for done, entry in take incoming {
+    invariant entries.size == old entries.size
+    invariant every i in 0..entries.size { entries[i].replica == (old entries)[i].replica }
+    invariant is_ascending(entries)
+    invariant is_ascending(newcomers)
+    invariant every newcomer in newcomers {
+      every i in done..old incoming.size { newcomer.replica < (old incoming)[i].replica }
+    }
+
+    invariant every replica: R {
+      if entry_of(old entries, replica) is none {
+        entry_of(entries, replica) is none
+          and identical(entry_of(newcomers, replica), entry_of((old incoming)[..done], replica))
+      } else {
+        entry_of(newcomers, replica) is none
+          and is_merged(
+            entry_of(entries, replica),
+            entry_of(old entries, replica),
+            entry_of((old incoming)[..done], replica),
+          )
+      }
+    }
+
+    if position_of(entries, entry.replica) is some(at) {
+      entries[at].merge(entry)
     } else {
       newcomers.push(entry)
     }
   }
 
-  if newcomers.is_empty() { return }
-  @entries.append(newcomers)
-  @entries.sort_with((a, b) => a.replica < b.replica)
+  newcomers
+}
+
+fn add_sorted<R: Key + Ordered + Copy + Owned, V: Owned>(
+  edit entries: List<Entry<R, V>>,
+  take newcomers: List<Entry<R, V>>,
+) {
+  proved require is_ascending(entries), is_ascending(newcomers)
+  proved require every replica: R {
+    entry_of(entries, replica) is none or entry_of(newcomers, replica) is none
+  }
+
+  claim is_ascending(entries)
+  claim every replica: R {
+    identical(
+      entry_of(entries, replica),
+      entry_of(old entries, replica) else entry_of(old newcomers, replica),
+    )
+  }
+
+  prove every entry in entries { entry_of(entries, entry.replica) is not none }
+  prove every entry in newcomers { entry_of(newcomers, entry.replica) is not none }
+  entries.append(newcomers)
+  spec unsorted = entries
+  prove unsorted.all_distinct(entry => entry.replica)
+  entries.sort_with((a, b) => a.replica < b.replica)
+  proof permutation_distinct(entries, unsorted, entry => entry.replica)
 }
 
 fn position_of<R: Key + Ordered + Copy + Owned, V: Owned>(
   entries: [Entry<R, V>],
   replica: R,
 ) -> Int? {
+  proved require is_ascending(entries)
+  claim if result is some(at) {
+    0 <= at < entries.size and identical(entry_of(entries, replica), some(entries[at]))
+  } else {
+    entry_of(entries, replica) is none
+  }
+
   at = entries.partition_point(entry => entry.replica < replica)
   if at < entries.size and entries[at].replica == replica { at } else { none }
 }
