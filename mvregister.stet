@@ -14,10 +14,10 @@ import bytes { Bytes }
 import json { Json }
 
 // A replica's first write is number 1.
-type Counter = Int where it >= 1
+pub type Counter = Int where it >= 1
 
-// The name of one write.
-data Dot<R: Key + Ordered + Copy + Owned> { replica: R, counter: Counter }
+// The name of one write. Callers only need it to use this package's claims in their own proofs.
+pub data Dot<R: Key + Ordered + Copy + Owned> { replica: R, counter: Counter }
 
 // What a read saw, as a version vector: each dot here stands for itself and for all of its
 // replica's earlier writes. Use a context only with the register that it came from, or with another
@@ -31,7 +31,11 @@ pub Context<R: Key + Ordered + Copy + Owned + Json> is Json
 pub Context<R: Key + Ordered + Copy + Owned + Bytes<For>> is Bytes
 
 // The context of a writer who has read nothing. A write with it replaces no value.
-pub fn Context.empty() -> Context<R> { Context { latest: [] } }
+pub fn Context.empty() -> Context<R> {
+  claim every dot: Dot<R> { not result.covers(dot) }
+
+  Context { latest: [] }
+}
 
 // What a register knows of one replica's writes. It has seen those numbered 1 to `counter`, and
 // `values` holds the last few, oldest first. A context that covers a write also covers that
@@ -99,23 +103,51 @@ WriteError is Shown {
 }
 
 // A register that has never been written.
-pub fn Register.new() -> Register<R, V> { Register { entries: [] } }
+pub fn Register.new() -> Register<R, V> {
+  claim every dot: Dot<R> { not result.has_seen(dot) and result.value_at(dot) is none }
+
+  Register { entries: [] }
+}
 
 // Returns copies of the current values, ordered by the replica that accepted them and then oldest
 // first, so that replicas which agree list them alike.
 pub fn Register.read<R, V: Owned + Copy>(self) -> Reading<R, V> {
+  claim every dot: Dot<R> { result.context.covers(dot) == @has_seen(dot) }
+
+  // Every current value is shown, and nothing else is.
+  claim every dot: Dot<R> {
+    if @value_at(dot) is some(value) {
+      any shown in result.values { identical(shown, value) }
+    }
+  }
+
+  claim every shown in result.values {
+    any dot: Dot<R> { identical(@value_at(dot), some(shown)) }
+  }
+
+  claim result.values.size == @value_count()
+
+  proof {
+    every_value_has_a_dot(self)
+    values_add_up(@entries)
+  }
+
   Reading { values: @entries.flat_map(entry => copy entry.values), context: @context() }
 }
 
 // Reads what `view` makes of each value, in the same order. Use it for values that are too large to
 // copy, or that can't be copied.
 pub fn Register.read_as<R, V, U>(self, view: fn(V) -> U) -> Reading<R, U> {
+  claim every dot: Dot<R> { result.context.covers(dot) == @has_seen(dot) }
+
   Reading { values: @entries.flat_map(entry => entry.values.map(view)), context: @context() }
 }
 
 // This is private so that a context always comes with the values that it covers. One that was taken
 // alone, say just after a write, could replace values that its holder never saw.
 fn Register.context(self) -> Context<R> {
+  claim every dot: Dot<R> { result.covers(dot) == @has_seen(dot) }
+
   Context { latest: @entries.map(entry => Dot { replica: entry.replica, counter: entry.counter }) }
 }
 
@@ -123,6 +155,33 @@ fn Register.context(self) -> Context<R> {
 // The context may come from a read at any replica. `replica` identifies the one that holds this
 // copy of the register, and no other copy may be written under that identifier.
 pub fn Register.write(edit self, replica: R, context: Context<R>, take value: V) fails WriteError {
+  spec last = (old self).seen_from(replica)
+
+  claim if context.seen_from(replica) > last {
+    fails :context_ahead
+  } else if last == Int.max_value() {
+    fails :counter_exhausted
+  } else {
+    succeeds
+  }
+
+  claim if fails { identical(self, old self) }
+
+  // The value is stored under the replica's next dot, and other values survive unless they're
+  // covered.
+  claim if succeeds {
+    every dot: Dot<R> {
+      if dot.replica == replica and dot.counter == last + 1 {
+        identical(@value_at(dot), some(old value))
+      } else if context.covers(dot) {
+        @has_replaced(dot)
+      } else {
+        identical(@value_at(dot), (old self).value_at(dot))
+          and @has_seen(dot) == (old self).has_seen(dot)
+      }
+    }
+  }
+
   covered = Register<R, V>.having_replaced(context)
   written = @counter_of(replica)
   if covered.counter_of(replica) > written { fail :context_ahead }
@@ -133,6 +192,9 @@ pub fn Register.write(edit self, replica: R, context: Context<R>, take value: V)
 
 // A register that has no values, and knows that every write which the context covers is replaced.
 fn Register.having_replaced(context: Context<R>) -> Register<R, V> {
+  claim every replica: R { result.seen_from(replica) == context.seen_from(replica) }
+  claim every dot: Dot<R> { result.value_at(dot) is none }
+
   Register {
     entries: context.latest.map(dot => Entry {
       replica: dot.replica,
@@ -160,6 +222,14 @@ pub fn Register.resolve<R, V: Owned + Copy, E>(
   replica: R,
   combine: fn([V]) -> V fails E,
 ) -> ignorable Bool fails WriteError | E {
+  claim if succeeds { result == ((old self).value_count() >= 2) }
+  claim if fails or not result { identical(self, old self) }
+  claim if succeeds and result {
+    every dot: Dot<R> {
+      if (old self).has_seen(dot) { @has_replaced(dot) }
+    }
+  }
+
   reading = @read()
   if reading.values.size < 2 { return false }
   @write(replica, reading.context, combine(reading.values))
@@ -169,6 +239,18 @@ pub fn Register.resolve<R, V: Owned + Copy, E>(
 // Stores a value as the replica's next write.
 fn Register.append(edit self, replica: R, take value: V) {
   proved require @seen_from(replica) < Int.max_value()
+  claim @seen_from(replica) == (old self).seen_from(replica) + 1
+  claim every other: R {
+    other == replica or @seen_from(other) == (old self).seen_from(other)
+  }
+
+  claim every dot: Dot<R> {
+    if dot.replica == replica and dot.counter == @seen_from(replica) {
+      identical(@value_at(dot), some(old value))
+    } else {
+      identical(@value_at(dot), (old self).value_at(dot))
+    }
+  }
 
   at = @entries.partition_point(entry => entry.replica < replica)
   if at < @entries.size and @entries[at].replica == replica {
@@ -183,11 +265,15 @@ fn Register.append(edit self, replica: R, take value: V) {
 // the two copies knows it to be replaced. Merges may be reordered, regrouped and repeated.
 pub fn Register.merge(edit self, take other: Register<R, V>) {
   claim every replica: R {
-    is_merged(
-      entry_of(@entries, replica),
-      entry_of(old @entries, replica),
-      entry_of(old other.entries, replica),
-    )
+    @seen_from(replica) == max((old self).seen_from(replica), (old other).seen_from(replica))
+  }
+
+  claim every dot: Dot<R> {
+    if (old self).has_replaced(dot) or (old other).has_replaced(dot) {
+      @has_replaced(dot)
+    } else {
+      identical(@value_at(dot), (old self).value_at(dot) else (old other).value_at(dot))
+    }
   }
 
   proof {

@@ -1,6 +1,32 @@
 // The terms that the claims are written in. None of this is compiled.
 part of mvregister
 
+// How many of a replica's writes the context covers.
+pub spec fn Context.seen_from(self, replica: R) -> Int {
+  @latest.first_where(dot => dot.replica == replica)?.counter else 0
+}
+
+pub spec fn Context.covers(self, dot: Dot<R>) -> Bool { dot.counter <= @seen_from(dot.replica) }
+
+// How many of a replica's writes the register knows of, whether or not they've been replaced.
+pub spec fn Register.seen_from(self, replica: R) -> Int {
+  entry_of(@entries, replica)?.counter else 0
+}
+
+pub spec fn Register.has_seen(self, dot: Dot<R>) -> Bool { dot.counter <= @seen_from(dot.replica) }
+
+// A write's value, if it's one of the current ones.
+pub spec fn Register.value_at(self, dot: Dot<R>) -> V? {
+  entry = entry_of(@entries, dot.replica) else return none
+  entry.value_of(dot.counter)
+}
+
+pub spec fn Register.has_replaced(self, dot: Dot<R>) -> Bool {
+  @has_seen(dot) and @value_at(dot) is none
+}
+
+pub spec fn Register.value_count(self) -> Int { @entries.sum(entry => entry.values.size) }
+
 spec fn entry_of<R: Key + Ordered + Copy + Owned, V: Owned>(
   entries: [Entry<R, V>],
   replica: R,
@@ -13,8 +39,6 @@ spec fn is_ascending<R: Key + Ordered + Copy + Owned, V: Owned>(entries: [Entry<
     every i in 0..j { entries[i].replica < entries[j].replica }
   }
 }
-
-spec fn Register.seen_from(self, replica: R) -> Int { entry_of(@entries, replica)?.counter else 0 }
 
 // The value of the write with this number, if it's current.
 spec fn Entry.value_of(self, counter: Int) -> V? {
