@@ -25,6 +25,16 @@ pub spec fn Register.has_replaced(self, dot: Dot<R>) -> Bool {
   @has_seen(dot) and @value_at(dot) is none
 }
 
+// No dot names different values in the two registers. It takes a shared identifier or a write from
+// a rolled-back state to break this.
+pub spec fn Register.is_consistent_with(self, other: Register<R, V>) -> Bool {
+  every dot: Dot<R> {
+    @value_at(dot) is none
+      or other.value_at(dot) is none
+      or identical(@value_at(dot), other.value_at(dot))
+  }
+}
+
 pub spec fn Register.value_count(self) -> Int { @entries.sum(entry => entry.values.size) }
 
 spec fn entry_of<R: Key + Ordered + Copy + Owned, V: Owned>(

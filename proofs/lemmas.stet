@@ -26,3 +26,66 @@ proof fn every_value_has_a_dot<R: Key + Ordered + Copy + Owned, V: Owned>(
 proof fn values_add_up<R: Key + Ordered + Copy + Owned, V: Owned + Copy>(entries: [Entry<R, V>]) {
   claim entries.flat_map(entry => copy entry.values).size == entries.sum(entry => entry.values.size)
 }
+
+// There's only one way to store what a register knows.
+internal proof fn dots_decide_equality<R: Key + Ordered + Copy + Owned, V: Owned>(
+  a: Register<R, V>,
+  b: Register<R, V>,
+) {
+  require every dot: Dot<R> {
+    a.has_seen(dot) == b.has_seen(dot) and identical(a.value_at(dot), b.value_at(dot))
+  }
+
+  claim identical(a, b)
+
+  neighbors_order_all(a.entries)
+  neighbors_order_all(b.entries)
+  prove every entry in a.entries { identical(entry_of(b.entries, entry.replica), some(entry)) } by {
+    has_same_entry(a, b, entry)
+  }
+
+  prove every entry in b.entries { identical(entry_of(a.entries, entry.replica), some(entry)) } by {
+    has_same_entry(b, a, entry)
+  }
+
+  same_members_sorted(a.entries, b.entries, (x, y) => x.replica < y.replica)
+}
+
+proof fn has_same_entry<R: Key + Ordered + Copy + Owned, V: Owned>(
+  a: Register<R, V>,
+  b: Register<R, V>,
+  entry: Entry<R, V>,
+) {
+  require every dot: Dot<R> {
+    a.has_seen(dot) == b.has_seen(dot) and identical(a.value_at(dot), b.value_at(dot))
+  }
+
+  require identical(entry_of(a.entries, entry.replica), some(entry))
+  claim identical(entry_of(b.entries, entry.replica), some(entry))
+
+  replica = entry.replica
+  prove b.has_seen(Dot { replica, counter: entry.counter })
+  if entry_of(b.entries, replica) is some(other) {
+    prove a.has_seen(Dot { replica, counter: other.counter })
+    prove every counter in 1..entry.counter + 1 {
+      identical(entry.value_of(counter), other.value_of(counter))
+    } by {
+      prove identical(a.value_at(Dot { replica, counter }), b.value_at(Dot { replica, counter }))
+    }
+
+    same_values(entry, other)
+  }
+}
+
+proof fn same_values<R: Key + Ordered + Copy + Owned, V: Owned>(a: Entry<R, V>, b: Entry<R, V>) {
+  require a.counter == b.counter
+  require every counter in 1..a.counter + 1 { identical(a.value_of(counter), b.value_of(counter)) }
+  claim identical(a.values, b.values)
+
+  prove a.values.size == 0 or b.value_of(a.counter - a.values.size + 1) is not none
+  prove b.values.size == 0 or a.value_of(b.counter - b.values.size + 1) is not none
+  prove a.values.size == b.values.size
+  prove every at, value in a.values { identical(b.values[at], value) } by {
+    prove identical(b.value_of(a.counter - a.values.size + at + 1), some(value))
+  }
+}
