@@ -27,3 +27,126 @@ pub proof fn merge_is_associative(a: Note, b: Note, c: Note) {
 
   dots_decide_equality(merged(merged(a, b), c), merged(a, merged(b, c)))
 }
+
+pub fn merged_all(states: [Note]) -> Note {
+  claim is_join_of(result, states)
+
+  var note = Note.new()
+  for done, state in states {
+    invariant is_join_of(note, states[..done])
+
+    note.merge(state)
+  }
+
+  note
+}
+
+spec fn is_join_of(note: Note, states: [Note]) -> Bool {
+  every dot: Dot<Text> {
+    note.has_seen(dot) == (any state in states { state.has_seen(dot) })
+      and note.has_replaced(dot) == (any state in states { state.has_replaced(dot) })
+      and (note.value_at(dot) is none
+        or any state in states { state.value_at(dot) == note.value_at(dot) })
+  }
+}
+
+// Two replicas that merge the same states end up equal, whatever the order or repetition.
+pub proof fn replicas_converge(ours: [Note], theirs: [Note]) {
+  require every state in ours { theirs.has(state) }, every state in theirs { ours.has(state) }
+  require every a in ours {
+    every b in theirs { a.is_consistent_with(b) }
+  }
+
+  claim merged_all(ours) == merged_all(theirs)
+
+  dots_decide_equality(merged_all(ours), merged_all(theirs))
+}
+
+// The laws above ask for consistent registers. A write keeps them so, provided that no other copy
+// is ahead of the writer on its own writes, which is what its own identifier and no rollback
+// ensure.
+pub fn write_stays_consistent(
+  edit note: Note,
+  other: Note,
+  replica: Text,
+  context: Context<Text>,
+  value: Text,
+) {
+  proved require note.is_consistent_with(other), other.seen_from(replica) <= note.seen_from(replica)
+  claim note.is_consistent_with(other)
+
+  note.write(replica, context, value)
+}
+
+pub proof fn merge_stays_consistent(a: Note, b: Note, other: Note) {
+  require a.is_consistent_with(other), b.is_consistent_with(other)
+  claim merged(a, b).is_consistent_with(other)
+}
+
+// Neither client's value is lost, even though both go through one replica.
+pub fn write_twice_from_one_context(
+  edit note: Note,
+  replica: Text,
+  context: Context<Text>,
+  first: Text,
+  second: Text,
+) -> List<Text> {
+  claim if succeeds { result.has(first) and result.has(second) }
+
+  note.write(replica, context, first)
+  spec first_dot = Dot { replica, counter: note.seen_from(replica) }
+  note.write(replica, context, second)
+  prove note.value_at(first_dot) == first
+  prove note.value_at(Dot { replica, counter: note.seen_from(replica) }) == second
+  note.read().values
+}
+
+pub type Change = write(replica: Text, context: Context<Text>, value: Text) | merge(Note)
+
+// Whether a change comes from a write that had seen this dot.
+spec fn Change.replaces(self, dot: Dot<Text>) -> Bool {
+  match self {
+    :write(_, context, _) => context.covers(dot)
+    :merge(other) => other.has_replaced(dot)
+  }
+}
+
+pub fn apply_all(edit note: Note, changes: [Change]) {
+  // A value stays until something that has seen it arrives.
+  claim every dot: Dot<Text> {
+    if (old note).value_at(dot) is not none
+        and not (any change in changes { change.replaces(dot) }) {
+      note.value_at(dot) == (old note).value_at(dot)
+    }
+  }
+
+  // A replaced value never comes back.
+  claim every dot: Dot<Text> {
+    if (old note).has_replaced(dot) { note.has_replaced(dot) }
+  }
+
+  for done, change in changes {
+    invariant every dot: Dot<Text> {
+      if (old note).value_at(dot) is not none
+          and not (any earlier in changes[..done] { earlier.replaces(dot) }) {
+        note.value_at(dot) == (old note).value_at(dot)
+      }
+    }
+
+    invariant every dot: Dot<Text> {
+      if (old note).has_replaced(dot) { note.has_replaced(dot) }
+    }
+
+    match change {
+      :write(replica, context, value) => note.write(replica, context, value) catch _ { continue }
+      :merge(other) => note.merge(other)
+    }
+  }
+}
+
+// The claims of a function that takes a closure are only proved for the closures that it's given.
+pub fn resolve_by_joining(edit note: Note, replica: Text) {
+  note.resolve(replica, values => values.join(" "))
+}
+
+pub fn read_sizes(note: Note) -> List<Int> { note.read_as(value => value.size).values }
