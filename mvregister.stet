@@ -139,6 +139,11 @@ pub fn Register.read<R, V: Owned + Copy>(self) -> Reading<R, V> {
 // copy, or that can't be copied.
 pub fn Register.read_as<R, V, U>(self, view: fn(V) -> U) -> Reading<R, U> {
   claim every dot: Dot<R> { result.context.covers(dot) == @has_seen(dot) }
+  claim every dot: Dot<R> {
+    if @value_at(dot) is some(value) {
+      any shown in result.values { identical(shown, view(value)) }
+    }
+  }
 
   Reading { values: @entries.flat_map(entry => entry.values.map(view)), context: @context() }
 }

@@ -146,6 +146,8 @@ pub fn apply_all(edit note: Note, changes: [Change]) {
 
 // The claims of a function that takes a closure are only proved for the closures that it's given.
 pub fn resolve_by_joining(edit note: Note, replica: Text) {
+  claim if (old note).seen_from(replica) < Int.max_value() { succeeds }
+
   note.resolve(replica, values => values.join(" "))
 }
 
