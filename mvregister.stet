@@ -281,11 +281,6 @@ pub fn Register.merge(edit self, take other: Register<R, V>) {
     }
   }
 
-  proof {
-    neighbors_order_all(@entries)
-    neighbors_order_all(other.entries)
-  }
-
   // New replicas are added together, since inserting each in its place would take quadratic time.
   newcomers = merge_shared(edit @entries, other.entries)
   if not newcomers.is_empty() { add_sorted(edit @entries, newcomers) }
@@ -314,10 +309,6 @@ fn merge_shared<R: Key + Ordered + Copy + Owned, V: Owned>(
 
   var newcomers = List<Entry<R, V>>()
   for done, entry in take incoming {
-    invariant entries.size == old entries.size
-    invariant every i in 0..entries.size { entries[i].replica == (old entries)[i].replica }
-    invariant is_ascending(entries)
-    invariant is_ascending(newcomers)
     invariant every newcomer in newcomers {
       every i in done..old incoming.size { newcomer.replica < (old incoming)[i].replica }
     }
@@ -346,6 +337,7 @@ fn merge_shared<R: Key + Ordered + Copy + Owned, V: Owned>(
   newcomers
 }
 
+// Adds entries for replicas that have none, and restores the order.
 fn add_sorted<R: Key + Ordered + Copy + Owned, V: Owned>(
   edit entries: List<Entry<R, V>>,
   take newcomers: List<Entry<R, V>>,
@@ -363,13 +355,10 @@ fn add_sorted<R: Key + Ordered + Copy + Owned, V: Owned>(
     )
   }
 
+  // With the second requirement, this shows that no replica ends up listed twice.
   prove every entry in entries { entry_of(entries, entry.replica) is not none }
-  prove every entry in newcomers { entry_of(newcomers, entry.replica) is not none }
   entries.append(newcomers)
-  spec unsorted = entries
-  prove unsorted.all_distinct(entry => entry.replica)
   entries.sort_with((a, b) => a.replica < b.replica)
-  proof permutation_distinct(entries, unsorted, entry => entry.replica)
 }
 
 fn position_of<R: Key + Ordered + Copy + Owned, V: Owned>(

@@ -32,12 +32,7 @@ pub fn merged_all(states: [Note]) -> Note {
   claim is_join_of(result, states)
 
   var note = Note.new()
-  for done, state in states {
-    invariant is_join_of(note, states[..done])
-
-    note.merge(state)
-  }
-
+  for state in states { note.merge(state) }
   note
 }
 
@@ -125,18 +120,7 @@ pub fn apply_all(edit note: Note, changes: [Change]) {
     if (old note).has_replaced(dot) { note.has_replaced(dot) }
   }
 
-  for done, change in changes {
-    invariant every dot: Dot<Text> {
-      if (old note).value_at(dot) is not none
-          and not (any earlier in changes[..done] { earlier.replaces(dot) }) {
-        note.value_at(dot) == (old note).value_at(dot)
-      }
-    }
-
-    invariant every dot: Dot<Text> {
-      if (old note).has_replaced(dot) { note.has_replaced(dot) }
-    }
-
+  for change in changes {
     match change {
       :write(replica, context, value) => note.write(replica, context, value) catch _ { continue }
       :merge(other) => note.merge(other)

@@ -55,6 +55,7 @@ spec fn Entry.value_of(self, counter: Int) -> V? {
   @values.get(counter - (@counter - @values.size) - 1)
 }
 
+// This has seen what either has seen, and replaced what either has replaced.
 spec fn Entry.is_merge_of(self, a: Entry<R, V>, b: Entry<R, V>) -> Bool {
   @replica == a.replica
     and @counter == max(a.counter, b.counter)
@@ -67,6 +68,7 @@ spec fn Entry.is_merge_of(self, a: Entry<R, V>, b: Entry<R, V>) -> Bool {
     }
 }
 
+// The same, where a register may have no entry for the replica.
 spec fn is_merged<R: Key + Ordered + Copy + Owned, V: Owned>(
   merged: Entry<R, V>?,
   a: Entry<R, V>?,

@@ -1,5 +1,7 @@
+// Facts that the prover needs help to see.
 part of mvregister
 
+// The types' claims only compare neighbors, so that a decoder can test them in linear time.
 proof fn neighbors_order_all<R: Key + Ordered + Copy + Owned, V: Owned>(entries: [Entry<R, V>]) {
   require every i in 1..entries.size { entries[i - 1].replica < entries[i].replica }
   claim is_ascending(entries)
@@ -19,8 +21,6 @@ proof fn every_value_has_a_dot<R: Key + Ordered + Copy + Owned, V: Owned>(
       )
     }
   }
-
-  neighbors_order_all(register.entries)
 }
 
 proof fn values_add_up<R: Key + Ordered + Copy + Owned, V: Owned + Copy>(entries: [Entry<R, V>]) {
@@ -47,8 +47,6 @@ internal proof fn dots_decide_equality<R: Key + Ordered + Copy + Owned, V: Owned
   prove every entry in b.entries { identical(entry_of(a.entries, entry.replica), some(entry)) } by {
     has_same_entry(b, a, entry)
   }
-
-  same_members_sorted(a.entries, b.entries, (x, y) => x.replica < y.replica)
 }
 
 proof fn has_same_entry<R: Key + Ordered + Copy + Owned, V: Owned>(
@@ -84,8 +82,4 @@ proof fn same_values<R: Key + Ordered + Copy + Owned, V: Owned>(a: Entry<R, V>, 
 
   prove a.values.size == 0 or b.value_of(a.counter - a.values.size + 1) is not none
   prove b.values.size == 0 or a.value_of(b.counter - b.values.size + 1) is not none
-  prove a.values.size == b.values.size
-  prove every at, value in a.values { identical(b.values[at], value) } by {
-    prove identical(b.value_of(a.counter - a.values.size + at + 1), some(value))
-  }
 }
