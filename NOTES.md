@@ -17,3 +17,11 @@
 4. A read shows me every current value, and its context covers no current value that I wasn't shown.
 5. A write that's refused changes nothing.
 6. A register grows with its replicas and surviving values, and not with its writes or clients.
+
+Rules 1 to 3 depend on each replica having its own identifier and never writing from a rolled-back
+state, and on each context coming from a read of the same register.
+
+## Other rules that a user would notice
+- Equal values from separate writes are both kept, and both are shown.
+- A replica's counter stays in a register for good, even after the replica has been retired.
+- A float can't identify a replica.

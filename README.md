@@ -1,2 +1,89 @@
 # mvregister
-A replicated register for any value type, which keeps every value that no later write has seen.
+A replicated register for any value type. When several replicas accept writes to the same thing, it
+keeps the competing values until someone resolves them. A read returns the current values and a
+context. A write hands that context back, and replaces only the values that the read saw. It tells
+them apart by dotted version vectors, so it needs no clocks, and clients need no identifiers.
+
+Add it to a project with `stet add DIR local/mvregister`, where DIR is this folder.
+
+```stet
+import local/mvregister { Context, Register }
+
+fn main() {
+  // The first type identifies a replica, and the second is the value's.
+  var east = Register<Text, Text>.new(), west = Register<Text, Text>.new()
+  east.write("east", Context.empty(), "tea")
+
+  // Two clients read "tea", and each replaces it without seeing the other's write.
+  ann = east.read()
+  bo = east.read()
+  east.write("east", ann.context, "coffee")
+  west.write("west", bo.context, "cocoa")
+
+  east.merge(west)
+  Console.print(east.read().values.join(", "))  // coffee, cocoa
+
+  east.resolve("east", values => values.join(" or "))
+  west.merge(east)
+  Console.print(west.read().values.join(", "))  // coffee or cocoa
+}
+```
+
+demo/main.stet is a notes app with offline edits. A key-value store would keep a register per key.
+
+| Call | What it does |
+|-|-|
+| `Register<R, V>.new()` | Makes an empty register. R is any ordered key, such as an Int, a Text or a tuple. V can be any type that owns its data. |
+| `read()` | Returns `values` and `context`. The values are ordered by replica, and then oldest first. |
+| `read_as(view)` | The same, with `view(value)` in place of each value, for those that can't or shouldn't be copied. |
+| `write(replica, context, value)` | Stores a value and discards those that the context covers, even if they only arrive later. The context may be from a read at any replica, or `Context.empty()`. |
+| `merge(other)` | Takes in the writes that another replica's copy has received. |
+| `resolve(replica, combine)` | If there are several values, writes `combine(values)` over them and returns true. |
+
+`Register`, `Context` and `Reading` can be compared with `==` and written as JSON or bytes, if R and
+V can. A register keeps a counter for each replica that has written to it, and the surviving values:
+
+    {"entries":[{"replica":"a","counter":1,"values":[]},{"replica":"b","counter":2,"values":["coffee","cocoa"]}]}
+
+## What you have to do
+- **Give each replica its own identifier, and never write from a rolled-back state.** Save a write
+  before you let anyone read or merge it. A replica that loses its data or is restored from a backup
+  needs a new identifier. `write` fails with `:context_ahead` if the context has seen writes by this
+  replica that its register hasn't, but it can't detect every rollback.
+- **Write with the context of the values that your user saw.** To write again, read again, and show
+  what comes back. Reusing the old context keeps both writes.
+- **Use a context only with the key that it was read from.** Contexts and merged registers are
+  trusted, so sign a context that passes through a client you don't trust. A forged one can discard
+  unseen values, or use up a replica's counter, so that its writes fail with `:counter_exhausted`.
+- **To delete, write a value that says so,** such as the none of a `Register<R, V?>`. If you drop
+  the register itself, that's a rollback.
+
+## What's proved
+The proofs are checked for registers whose identifiers and values are Text. The code is the same for
+other types. The claims are in mvregister.stet and proved.stet, in the words of terms.stet.
+- A write stores its value, discards every value that its context covers, and keeps all the others.
+  Two writes from one old context both survive, even through one replica.
+- Through any series of writes and merges, a value stays until a context covers it or a merged
+  register has replaced it, and a replaced value never comes back.
+- Merging is associative and idempotent. It's also commutative, and replicas that merge the same
+  states in any order or repetition are equal, provided that no two different values were given the
+  same replica and number. Merges keep that so, and so does a write by a replica that isn't behind
+  on its own writes.
+- `read` returns all the current values and no others, and its context covers exactly the writes
+  that the register has seen. `read_as` has the same context, and leaves out no value.
+- A write is refused only for the two reasons above, and then changes nothing.
+- `resolve` changes nothing unless there are several values, and then replaces them all.
+- A register or a context lists each replica once, and no index or counter goes out of range.
+
+## What's only tested
+- That whole histories behave as the spec says: four replicas and three clients, with late, repeated
+  and reordered messages, are compared with a model that remembers every write.
+- The order of a read's values, the value that `resolve` stores, and a `combine` that fails.
+- That JSON and bytes read back as they were written. Decoding checks at run time that replicas are
+  in order, and that counters are positive and cover their values.
+
+## Speed
+A read, a write or a merge takes about n log n steps for n replicas, plus the time to copy or move
+the surviving values. In bench/main.stet, a read, a write and a merge on five replicas together take
+about 0.35 µs. A million conflicting writes take 35 ms, and building, merging, decoding and
+resolving a register with a million replicas takes half a second.
