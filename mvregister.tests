@@ -134,6 +134,28 @@ test "resolving replaces the conflict everywhere, and keeps a value that it didn
   expect note.read().values == ["tea or coffee", "cocoa"]
 }
 
+// Has five values from three replicas, which arrived in neither their order nor its reverse.
+fn large_conflict() -> Note {
+  var note = written_at("b", "tea")
+  note.write("b", Context.empty(), "cocoa")
+  note.merge(written_at("c", "milk"))
+  note.merge(written_at("a", "water"))
+  note.write("b", Context.empty(), "coffee")
+  note
+}
+
+test "both kinds of read list each value once, by replica and then oldest first" {
+  note = large_conflict()
+  expect note.read().values == ["water", "tea", "cocoa", "coffee", "milk"]
+  expect note.read_as(value => value.size).values == [5, 3, 5, 6, 4]
+}
+
+test "a resolver is given every value that its result replaces" {
+  var note = large_conflict()
+  expect note.resolve("b", values => values.join(" "))
+  expect note.read().values == ["water tea cocoa coffee milk"]
+}
+
 test "resolving writes nothing if there's no conflict" {
   before = each(Note.new(), written_at("a", "tea"))
   var note = copy before
@@ -149,6 +171,16 @@ test "a resolver that fails leaves the conflict as it was" {
   var note = conflict()
   expect note.resolve("a", give_up) fails Undecided {}
   expect note == conflict()
+}
+
+test "resolving at a replica whose counter is used up leaves the conflict as it was" {
+  var note = Note {
+    entries: [Entry { replica: "a", counter: Int.max_value(), values: ["x", "y"] }],
+  }
+
+  before = copy note
+  expect note.resolve("a", values => values[0]) fails :counter_exhausted
+  expect note == before
 }
 
 test "two replicas that resolve at once conflict again, until one of them resolves that" {

@@ -15,13 +15,17 @@ type Step =
   | deliver(pick: u8, to: Replica)
   | sync(from: Replica, to: Replica)
 
-// `received` has the writes that have arrived, and `seen` has those that their writers had seen.
-data Model { received: Set<Int> = Set(), seen: Set<Int> = Set() }
+// The replica that accepted a write, and how many writes the whole world had made by then. So these
+// sort as a read should list them: by replica, and then oldest first.
+type Write = (Int, Int)
 
-fn Model.current(self) -> List<Int> { @received.difference(@seen).keys().sorted() }
+// `received` has the writes that have arrived, and `seen` has those that their writers had seen.
+data Model { received: Set<Write> = Set(), seen: Set<Write> = Set() }
+
+fn Model.current(self) -> List<Write> { @received.difference(@seen).keys().sorted() }
 
 // A register and its model, which take every step together.
-data Node { register: Register<Int, Int> = Register.new(), model: Model = Model {} }
+data Node { register: Register<Int, Write> = Register.new(), model: Model = Model {} }
 
 fn Node.merge(edit self, other: Node) {
   @register.merge(other.register)
@@ -30,7 +34,7 @@ fn Node.merge(edit self, other: Node) {
 }
 
 // What a client remembers of its last read.
-data Session { context: Context<Int> = Context.empty(), seen: Set<Int> = Set() }
+data Session { context: Context<Int> = Context.empty(), seen: Set<Write> = Set() }
 
 data World { nodes: List<Node>, sessions: List<Session>, sent: List<Node> = [], writes: Int = 0 }
 
@@ -47,17 +51,25 @@ fn World.run(edit self, step: Step) {
     }
     :write(client, at) => {
       @writes += 1
-      @nodes[at].register.write(at, @sessions[client].context, @writes)
-      @nodes[at].model.received.add(@writes)
+      value: Write = (at, @writes)
+      @nodes[at].register.write(at, @sessions[client].context, value)
+      @nodes[at].model.received.add(value)
       @nodes[at].model.seen.add_all(@sessions[client].seen)
     }
     :resolve(at) => {
       @writes += 1
       edit node = @nodes[at]
-      has_conflict = node.model.current().size > 1
-      value = @writes
-      expect node.register.resolve(at, _ => value) == has_conflict
-      if has_conflict {
+      current = node.model.current()
+      value: Write = (at, @writes)
+      var shown = List<List<Write>>()
+      is_resolved = node.register.resolve(at, values => {
+        shown.push(values)
+        value
+      })
+
+      expect is_resolved == (current.size > 1)
+      expect shown == if is_resolved { [current] } else { [] }
+      if is_resolved {
         node.model.seen.add_all(node.model.received)
         node.model.received.add(value)
       }
@@ -72,7 +84,13 @@ fn World.run(edit self, step: Step) {
 
 fn expect_agreement(world: World) {
   for node in world.nodes {
-    expect node.register.read().values.sorted() == node.model.current()
+    reading = node.register.read()
+    expect reading.values == node.model.current()
+
+    times = node.register.read_as(write => write.1)
+    expect times.values == node.model.current().map(write => write.1)
+    expect times.context == reading.context
+
     expect node.model.current().is_empty() == node.model.received.is_empty()
     for other in world.nodes {
       if node.model.received == other.model.received { expect node.register == other.register }
@@ -80,7 +98,7 @@ fn expect_agreement(world: World) {
   }
 }
 
-fn merged(a: Register<Int, Int>, b: Register<Int, Int>) -> Register<Int, Int> {
+fn merged(a: Register<Int, Write>, b: Register<Int, Write>) -> Register<Int, Write> {
   var both = copy a
   both.merge(b)
   both
