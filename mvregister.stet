@@ -126,6 +126,7 @@ pub fn Register.read<R, V: Owned + Copy>(self) -> Reading<R, V> {
   }
 
   claim result.values.size == @value_count()
+  claim identical(result.values, @current_values())
 
   proof {
     every_value_has_a_dot(self)
@@ -144,6 +145,10 @@ pub fn Register.read_as<R, V, U>(self, view: fn(V) -> U) -> Reading<R, U> {
       any shown in result.values { identical(shown, view(value)) }
     }
   }
+
+  claim identical(result.values, @current_values().map(view))
+
+  proof views_follow_values(@entries, view)
 
   Reading { values: @entries.flat_map(entry => entry.values.map(view)), context: @context() }
 }

@@ -1,5 +1,5 @@
 // Laws about several calls. This file is only here for its proofs, and users can't import it.
-import ./mvregister { Context, Dot, Register, dots_decide_equality }
+import ./mvregister { Context, Dot, Reading, Register, dots_decide_equality, dots_name_the_values }
 
 pub type Note = Register<Text, Text>
 
@@ -26,6 +26,17 @@ pub proof fn merge_is_associative(a: Note, b: Note, c: Note) {
   claim merged(merged(a, b), c) == merged(a, merged(b, c))
 
   dots_decide_equality(merged(merged(a, b), c), merged(a, merged(b, c)))
+}
+
+// A read has one value for each surviving write and no others, by replica and then oldest first.
+pub proof fn read_is_in_order(note: Note) {
+  spec dots = note.current_dots()
+  claim every dot: Dot<Text> { dots.has(dot) == (note.value_at(dot) is not none) }
+  claim every i in 1..dots.size { dots[i - 1].comes_before(dots[i]) }
+  claim note.read().values.size == dots.size
+  claim every i, dot in dots { note.value_at(dot) == note.read().values[i] }
+
+  dots_name_the_values(note)
 }
 
 pub fn merged_all(states: [Note]) -> Note {
@@ -135,4 +146,14 @@ pub fn resolve_by_joining(edit note: Note, replica: Text) {
   note.resolve(replica, values => values.join(" "))
 }
 
-pub fn read_sizes(note: Note) -> List<Int> { note.read_as(value => value.size).values }
+pub fn read_sizes(note: Note) -> List<Int> {
+  claim result == note.read().values.map(value => value.size)
+
+  note.read_as(value => value.size).values
+}
+
+pub fn read_copies(note: Note) -> Reading<Text, Text> {
+  claim result == note.read()
+
+  note.read_as(value => copy value)
+}

@@ -37,6 +37,37 @@ pub spec fn Register.is_consistent_with(self, other: Register<R, V>) -> Bool {
 
 pub spec fn Register.value_count(self) -> Int { @entries.sum(entry => entry.values.size) }
 
+// The surviving values, as a read lists them, and the dot of each. `read_is_in_order` in
+// proved.stet says what that order is.
+pub spec fn Register.current_values(self) -> [V] { values_in(@entries) }
+pub spec fn Register.current_dots(self) -> [Dot<R>] { dots_in(@entries) }
+
+// By replica, and then oldest first.
+pub spec fn Dot.comes_before(self, other: Dot<R>) -> Bool {
+  @replica < other.replica or (@replica == other.replica and @counter < other.counter)
+}
+
+spec fn values_in<R: Key + Ordered + Copy + Owned, V: Owned>(entries: [Entry<R, V>]) -> [V] {
+  entries.flat_map(entry => entry.values)
+}
+
+spec fn dots_in<R: Key + Ordered + Copy + Owned, V: Owned>(entries: [Entry<R, V>]) -> [Dot<R>] {
+  last = entries.last() else return []
+  dots_in(entries[..entries.size - 1]) + last.first_dots(last.values.size)
+}
+
+// The dots of an entry's oldest few values.
+spec fn Entry.first_dots(self, count: Int) -> [Dot<R>] {
+  decreases count
+  claim result.size == if count <= @values.size { max(count, 0) } else { 0 }
+  claim every i, dot in result {
+    dot.replica == @replica and dot.counter == @counter - @values.size + i + 1
+  }
+
+  if count <= 0 or count > @values.size { return [] }
+  @first_dots(count - 1) + [Dot { replica: @replica, counter: @counter - @values.size + count }]
+}
+
 spec fn entry_of<R: Key + Ordered + Copy + Owned, V: Owned>(
   entries: [Entry<R, V>],
   replica: R,

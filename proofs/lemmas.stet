@@ -27,6 +27,53 @@ proof fn values_add_up<R: Key + Ordered + Copy + Owned, V: Owned + Copy>(entries
   claim entries.flat_map(entry => copy entry.values).size == entries.sum(entry => entry.values.size)
 }
 
+proof fn views_follow_values<R: Key + Ordered + Copy + Owned, V: Owned, U>(
+  entries: [Entry<R, V>],
+  view: fn(V) -> U,
+) {
+  claim identical(entries.flat_map(entry => entry.values.map(view)), values_in(entries).map(view))
+}
+
+internal proof fn dots_name_the_values<R: Key + Ordered + Copy + Owned, V: Owned>(
+  register: Register<R, V>,
+) {
+  spec dots = register.current_dots()
+  claim dots.size == register.current_values().size
+  claim every i, dot in dots {
+    identical(register.value_at(dot), some(register.current_values()[i]))
+  }
+
+  claim every i in 1..dots.size { dots[i - 1].comes_before(dots[i]) }
+  claim every dot: Dot<R> {
+    if register.value_at(dot) is not none {
+      any listed in dots { identical(listed, dot) }
+    }
+  }
+
+  neighbors_order_all(register.entries)
+  dots_name_values_in(register.entries)
+}
+
+proof fn dots_name_values_in<R: Key + Ordered + Copy + Owned, V: Owned>(entries: [Entry<R, V>]) {
+  require is_ascending(entries)
+
+  spec dots = dots_in(entries)
+  claim dots.size == values_in(entries).size
+  claim every i, dot in dots {
+    entry_of(entries, dot.replica) is some(entry)
+      and identical(entry.value_of(dot.counter), some(values_in(entries)[i]))
+  }
+
+  claim every i in 1..dots.size { dots[i - 1].comes_before(dots[i]) }
+  claim every dot: Dot<R> {
+    if entry_of(entries, dot.replica) is some(entry) and entry.value_of(dot.counter) is not none {
+      any listed in dots { identical(listed, dot) }
+    }
+  }
+
+  if entries.size > 0 { dots_name_values_in(entries[..entries.size - 1]) }
+}
+
 // There's only one way to store what a register knows.
 internal proof fn dots_decide_equality<R: Key + Ordered + Copy + Owned, V: Owned>(
   a: Register<R, V>,
