@@ -232,17 +232,41 @@ pub fn Register.resolve<R, V: Owned + Copy, E>(
   replica: R,
   combine: fn([V]) -> V fails E,
 ) -> ignorable Bool fails WriteError | E {
+  spec last = (old self).seen_from(replica)
+
+  claim if (old self).value_count() < 2 {
+    succeeds
+  } else if combine((old self).read().values) returns _ {
+    if last == Int.max_value() { fails :counter_exhausted } else { succeeds }
+  } else {
+    fails
+  }
+
   claim if succeeds { result == ((old self).value_count() >= 2) }
   claim if fails or not result { identical(self, old self) }
+
+  // What `combine` makes of all the values is stored under the replica's next dot. It replaces the
+  // writes that had been seen, and none that have yet to arrive.
   claim if succeeds and result {
     every dot: Dot<R> {
-      if (old self).has_seen(dot) { @has_replaced(dot) }
+      if dot.replica == replica and dot.counter == last + 1 {
+        identical(@value_at(dot), some(combine((old self).read().values)))
+      } else if (old self).has_seen(dot) {
+        @has_replaced(dot)
+      } else {
+        not @has_seen(dot)
+      }
     }
+  }
+
+  claim if succeeds and result {
+    identical(@current_values(), [combine((old self).read().values)])
   }
 
   reading = @read()
   if reading.values.size < 2 { return false }
   @write(replica, reading.context, combine(reading.values))
+  proof has_one_value(self, Dot { replica, counter: last + 1 })
   true
 }
 

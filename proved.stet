@@ -146,6 +146,26 @@ pub fn resolve_by_joining(edit note: Note, replica: Text) {
   note.resolve(replica, values => values.join(" "))
 }
 
+pub data Undecided {}
+
+// This one's closure can fail.
+pub fn resolve_if_all_equal(edit note: Note, replica: Text) -> List<Text> {
+  claim if fails { identical(note, old note) }
+
+  // Nobody's text is lost, and no conflict remains.
+  claim if succeeds {
+    result.size <= 1 and every text in (old note).read().values { result.has(text) }
+  }
+
+  note.resolve(replica, values => {
+    first = values.first() else fail Undecided {}
+    if values.any(value => value != first) { fail Undecided {} }
+    first
+  })
+
+  note.read().values
+}
+
 pub fn read_sizes(note: Note) -> List<Int> {
   claim result == note.read().values.map(value => value.size)
 

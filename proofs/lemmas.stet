@@ -74,6 +74,21 @@ proof fn dots_name_values_in<R: Key + Ordered + Copy + Owned, V: Owned>(entries:
   if entries.size > 0 { dots_name_values_in(entries[..entries.size - 1]) }
 }
 
+proof fn has_one_value<R: Key + Ordered + Copy + Owned, V: Owned>(
+  register: Register<R, V>,
+  only: Dot<R>,
+) {
+  require every dot: Dot<R> { (register.value_at(dot) is not none) == identical(dot, only) }
+  claim register.current_values().size == 1
+  claim identical(register.value_at(only), some(register.current_values()[0]))
+
+  dots_name_the_values(register)
+  dots = register.current_dots()
+  prove register.value_at(only) is not none
+  prove dots.size >= 1 and identical(dots[0], only)
+  prove dots.size < 2 or identical(dots[1], only)
+}
+
 // There's only one way to store what a register knows.
 internal proof fn dots_decide_equality<R: Key + Ordered + Copy + Owned, V: Owned>(
   a: Register<R, V>,
