@@ -58,10 +58,16 @@ fn Entry.merge(edit self, take other: Entry<R, V>) {
   unseen = min(counter - @counter, survivors)
   discarded = @values.size + unseen - survivors
 
+  // A conflict gives its memory back whenever its size falls below a power of two, so that even one
+  // which is settled a little at a time keeps room for under four times its values. A small one
+  // only does so once it's empty, since it may well grow again with the next write.
+  frees_room =
+    survivors == 0 or (@values.size >= 8 and survivors.bit_width() < @values.size.bit_width())
+
   var values = @values.take()
   values.remove_range(0, discarded)
   values.append(other.values.split_off(other.values.size - unseen))
-  if discarded > survivors { values.shrink_to_fit() }  // A settled conflict gives its memory back.
+  if frees_room { values.shrink_to_fit() }
   @counter = counter
   @values = values
 }

@@ -1,3 +1,5 @@
+import sim
+
 type Note = Register<Text, Text>
 
 test "a new register has no values, and its context is empty" {
@@ -205,4 +207,82 @@ test "values that can't be copied or compared are written, merged and read" {
   expect reading.values == [12, 14]
   a.write(("east", 1), reading.context, Ticket { seat: 16 })
   expect a.read_as(ticket => ticket.seat).values == [16]
+}
+
+// Whether an entry has room for four times its values and a few more, or has any room and no
+// values. A list doesn't say how much room it has, so this asks for that much and sees whether it
+// allocates.
+fn has_room_to_spare(edit register: Register<Text, Int>) -> Bool {
+  for edit entry in register.entries {
+    more = if entry.values.is_empty() { 1 } else { 3 * entry.values.size + 16 }
+    if sim.bytes_allocated(() => entry.values.reserve_exact(more)) == 0 { return true }
+  }
+
+  false
+}
+
+// A thousand values that conflict at replica "a", and the context of a read after each write.
+fn pile_up() -> (Register<Text, Int>, List<Context<Text>>) {
+  var register = Register<Text, Int>.new(), contexts = List<Context<Text>>()
+  for value in 0..1000 {
+    register.write("a", Context.empty(), value)
+    contexts.push(register.read().context)
+  }
+
+  (register, contexts)
+}
+
+type Settling = write_here | write_elsewhere | resolve | merge
+
+test "a conflict that's settled at once gives its memory back" {
+  var (register, contexts) = pile_up()
+  match each(Settling.all) {
+    :write_here => register.write("a", contexts[999], -1)
+    :write_elsewhere => register.write("b", contexts[999], -1)
+    :resolve => register.resolve("a", _ => -1)
+    :merge => {
+      var other = Register<Text, Int>.new()
+      other.write("b", contexts[999], -1)
+      register.merge(other)
+    }
+  }
+
+  expect register.read().values == [-1]
+  expect not has_room_to_spare(edit register)
+}
+
+test "a conflict that dwindles gives its memory back as it goes" {
+  var (register, contexts) = pile_up()
+  var other = Register<Text, Int>.new()
+  left = each(0, 1, 2, 10, 100, 200)
+  for context in contexts[..1000 - left] {
+    other.write("b", context, -1)
+    register.merge(other)
+  }
+
+  expect register.entries[0].values.size == left
+  expect not has_room_to_spare(edit register)
+}
+
+test "a conflict that grows and shrinks keeps little spare room" (rounds: List<(u8, u8)>) {
+  var writer = Register<Text, Int>.new(), follower = Register<Text, Int>.new()
+  var contexts: List<Context<Text>> = [Context.empty()]
+  for (added, kept) in rounds {
+    for value in 0..Int(added) {
+      writer.write("a", Context.empty(), value)
+      contexts.push(writer.read().context)
+    }
+
+    follower.merge(writer)
+    writer.write("a", contexts[max(0, contexts.size - 1 - Int(kept))], -1)
+    follower.merge(writer)
+  }
+
+  expect not has_room_to_spare(edit writer) and not has_room_to_spare(edit follower)
+}
+
+test "the tests above can see room that's to spare" {
+  var (register, _) = pile_up()
+  register.entries[0].values.truncate(200)
+  expect has_room_to_spare(edit register)
 }

@@ -34,6 +34,17 @@ fn from_one_old_context(writes: Int) -> Numbers {
   register
 }
 
+// Each write leaves the other client's value, so a conflict of two keeps shrinking and growing.
+fn two_stale_clients(writes: Int) -> Numbers {
+  var register = Numbers.new(), contexts: List<Context<Int>> = [Context.empty(), Context.empty()]
+  for turn in 0..writes {
+    register.write(0, contexts[turn % 2], turn)
+    contexts[turn % 2] = register.read().context
+  }
+
+  register
+}
+
 // Has a value from each of the replicas first, first + 2, first + 4 and so on.
 fn alternate_replicas(first: Int, count: Int) -> Numbers {
   var register = Numbers.new()
@@ -43,6 +54,7 @@ fn alternate_replicas(first: Int, count: Int) -> Numbers {
 
 fn main() {
   timed("1M reads, writes and merges on 5 replicas", () => take_turns(5, million))
+  timed("1M writes by two clients with stale contexts", () => two_stale_clients(million))
   timed("1M writes from one old context", () => from_one_old_context(million))
   timed("the same, and then resolved", () => {
     var register = from_one_old_context(million)
