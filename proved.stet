@@ -1,5 +1,6 @@
 // Laws about several calls. This file is only here for its proofs, and users can't import it.
 import ./mvregister { Context, Dot, Reading, Register, dots_decide_equality, dots_name_the_values }
+import ./network { Network, states_are_consistent }
 
 pub type Note = Register<Text, Text>
 
@@ -68,9 +69,31 @@ pub proof fn replicas_converge(ours: [Note], theirs: [Note]) {
   dots_decide_equality(merged_all(ours), merged_all(theirs))
 }
 
-// The laws above ask for consistent registers. A write keeps them so, provided that no other copy
-// is ahead of the writer on its own writes, which is what its own identifier and no rollback
-// ensure.
+// Replicas with their own identifiers and no rollback always meet the conditions of those laws.
+pub proof fn network_merges_commute(network: Network, a: Note, b: Note) {
+  require network.has_state(a), network.has_state(b)
+  claim merged(a, b) == merged(b, a)
+
+  states_are_consistent(network, a, b)
+  merge_is_commutative(a, b)
+}
+
+pub proof fn network_converges(network: Network, ours: [Note], theirs: [Note]) {
+  require every state in ours { theirs.has(state) }, every state in theirs { ours.has(state) }
+  require every state in ours { network.has_state(state) }
+  claim merged_all(ours) == merged_all(theirs)
+
+  prove every a in ours {
+    every b in theirs { a.is_consistent_with(b) }
+  } by {
+    states_are_consistent(network, a, b)
+  }
+
+  replicas_converge(ours, theirs)
+}
+
+// Outside a Network too, a write keeps registers consistent, provided that no other copy is ahead
+// of the writer on its own writes.
 pub fn write_stays_consistent(
   edit note: Note,
   other: Note,

@@ -1,0 +1,175 @@
+// Laws about whole histories. This file is only here for its proofs, and users can't import it.
+//
+// A Network is any number of replicas that are used as the spec asks: each has its own identifier,
+// none is ever rolled back, and each context comes from a read. Its methods are the steps of a
+// history, and call the real register. So the type's claims hold after any steps, in any order.
+part proofs/network
+
+import ./mvregister { Context, Counter, Dot, Register, dots_decide_equality }
+
+type Note = Register<Text, Text>
+
+// What a client handed to a replica.
+pub data Write { value: Text, context: Context<Text> }
+
+type Writes = SpecMap<Dot<Text>, Write>
+
+pub type Network {
+  // Each replica's register, by its identifier. One that's absent has yet to take a step.
+  replicas: Map<Text, Note>,
+  // States that replicas have been in. Each may be merged or read later, any number of times.
+  snapshots: List<Note>,
+  // Every write that any replica has accepted.
+  writes: ProofOnly<Writes>,
+}
+  claim every _, note in @replicas { follows_from(note, @writes) }
+  claim every note in @snapshots { follows_from(note, @writes) }
+
+  // A replica knows of all its own writes.
+  claim every dot, _ in @writes {
+    @replicas.get(dot.replica) is some(note) and note.has_seen(dot)
+  }
+
+// The register knows only of real writes, and holds the values that they were given. It has
+// replaced exactly those writes that another one which it knows of had seen.
+spec fn follows_from(note: Note, writes: Writes) -> Bool {
+  (every dot: Dot<Text> {
+    if note.has_seen(dot) {
+      writes.get(dot) is some(write)
+        and (note.has_replaced(dot) or note.value_at(dot) == write.value)
+    }
+  })
+    and every dot: Dot<Text> {
+      note.has_replaced(dot)
+        == any later: Dot<Text> { note.has_seen(later) and had_seen(writes, later, dot) }
+    }
+}
+
+// Whether the client who made the later write had seen the earlier one.
+spec fn had_seen(writes: Writes, later: Dot<Text>, earlier: Dot<Text>) -> Bool {
+  writes.get(later) is some(write) and write.context.covers(earlier)
+}
+
+pub fn Network.new() -> Network {
+  Network { replicas: Map(), snapshots: [], writes: proof_only(SpecMap<Dot<Text>, Write>()) }
+}
+
+// Whether some replica holds this register, or held it at a snapshot.
+pub spec fn Network.has_state(self, note: Note) -> Bool {
+  @snapshots.has(note) or any _, current in @replicas { current == note }
+}
+
+spec fn Network.writes_by(self, replica: Text) -> Int {
+  @replicas.get(replica)?.seen_from(replica) else 0
+}
+
+// A replica's register is kept for a message or a client.
+pub fn Network.take_snapshot(edit self, replica: Text) {
+  claim @snapshots == old @snapshots + [(old @replicas).get(replica) else Note.new()]
+
+  @snapshots.push(@replicas.get(replica) else Note.new())
+}
+
+// A snapshot arrives at a replica. One that's out of range stands for a new register.
+pub fn Network.deliver(edit self, replica: Text, snapshot: Size) {
+  claim if @snapshots.get(snapshot) is some(sent) {
+    @replicas.get(replica) is some(note) and every dot: Dot<Text> {
+      if sent.has_seen(dot) { note.has_seen(dot) }
+    }
+  }
+
+  var note = copy @replicas.get(replica) else Note.new()
+  note.merge(@snapshots.get(snapshot) else Note.new())
+  @replicas[replica] = note
+}
+
+// A client that read a snapshot writes to a replica. If that's out of range, it has read nothing.
+pub fn Network.write(edit self, replica: Text, snapshot: Size, value: Text) {
+  // An honest write is never taken for a rollback.
+  claim if (old self).writes_by(replica) < Int.max_value() { succeeds }
+  claim if succeeds { @has_added(old self, replica, value) }
+
+  context = if @snapshots.get(snapshot) is some(seen) {
+    seen.read().context
+  } else {
+    Context.empty()
+  }
+
+  var note = copy @replicas.get(replica) else Note.new()
+  spec before = note
+  note.write(replica, context, value)
+  spec dot = Dot { replica, counter: note.seen_from(replica) }
+  proof write_keeps_rules(self, before, note, dot, Write { value, context })
+  @writes = proof_only(@writes.with_entry(dot, Write { value, context }))
+  @replicas[replica] = note
+}
+
+// A replica resolves its conflict, if it has one. That's a write which has seen all that it holds.
+pub fn Network.resolve(edit self, replica: Text) -> Text? {
+  claim if (old self).writes_by(replica) < Int.max_value() { succeeds }
+  claim if succeeds and result is some(value) { @has_added(old self, replica, value) }
+
+  var note = copy @replicas.get(replica) else Note.new()
+  spec before = note
+  reading = note.read()
+  if not note.resolve(replica, values => values.join(" ")) { return none }
+  value = note.read().values.first() else panic("resolving leaves one value")
+  spec dot = Dot { replica, counter: note.seen_from(replica) }
+  proof write_keeps_rules(self, before, note, dot, Write { value, context: reading.context })
+  @writes = proof_only(@writes.with_entry(dot, Write { value, context: reading.context }))
+  @replicas[replica] = note
+  value
+}
+
+// There's one more write, whose dot is new. It had only seen writes that were made before it, and
+// its replica holds its value.
+spec fn Network.has_added(self, before: Network, replica: Text, value: Text) -> Bool {
+  counter = Counter.of(before.writes_by(replica) + 1) else return false
+  dot = Dot { replica, counter }
+  write = @writes.get(dot) else return false
+  note = @replicas.get(replica) else return false
+  not before.writes.has(dot)
+    and identical(@writes, before.writes.with_entry(dot, write))
+    and note.value_at(dot) == value
+    and every seen: Dot<Text> {
+      if write.context.covers(seen) { before.writes.has(seen) }
+    }
+}
+
+// No dot names two values, and no copy is ahead of a replica on that replica's own writes. These
+// are the conditions that the laws in proved.stet ask for.
+pub proof fn states_are_consistent(network: Network, a: Note, b: Note) {
+  require network.has_state(a), network.has_state(b)
+  claim a.is_consistent_with(b)
+  claim every replica: Text { a.seen_from(replica) <= network.writes_by(replica) } by {
+    if Counter.of(a.seen_from(replica)) is some(counter) {
+      prove a.has_seen(Dot { replica, counter })
+      prove network.writes.has(Dot { replica, counter })
+    }
+  }
+}
+
+// Replicas that know of the same writes are equal, however those writes reached them.
+pub proof fn same_writes_agree(network: Network, a: Note, b: Note) {
+  require network.has_state(a), network.has_state(b)
+  require every dot: Dot<Text> { a.has_seen(dot) == b.has_seen(dot) }
+  claim a == b
+
+  prove follows_from(a, network.writes) and follows_from(b, network.writes)
+
+  same_writes_same_values(a, b, network.writes)
+  dots_decide_equality(a, b)
+}
+
+// A replica that knows of a write shows its value, unless some write had seen it.
+pub proof fn unseen_value_is_shown(network: Network, note: Note, dot: Dot<Text>) {
+  require network.has_state(note), note.has_seen(dot)
+  require every later: Dot<Text> { not had_seen(network.writes, later, dot) }
+  claim network.writes.get(dot) is some(write) and note.read().values.has(write.value)
+}
+
+// A replica that knows of a write holds nothing that the write had seen.
+pub proof fn seen_value_is_gone(network: Network, note: Note, later: Dot<Text>, dot: Dot<Text>) {
+  require network.has_state(note), note.has_seen(later), had_seen(network.writes, later, dot)
+  claim note.has_replaced(dot)
+}
