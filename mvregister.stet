@@ -119,6 +119,7 @@ pub fn Register.new() -> Register<R, V> {
 // first, so that replicas which agree list them alike.
 pub fn Register.read<R, V: Owned + Copy>(self) -> Reading<R, V> {
   claim every dot: Dot<R> { result.context.covers(dot) == @has_seen(dot) }
+  claim result.context.counter_count() == @counter_count()
 
   // Every current value is shown, and nothing else is.
   claim every dot: Dot<R> {
@@ -146,6 +147,7 @@ pub fn Register.read<R, V: Owned + Copy>(self) -> Reading<R, V> {
 // copy, or that can't be copied.
 pub fn Register.read_as<R, V, U>(self, view: fn(V) -> U) -> Reading<R, U> {
   claim every dot: Dot<R> { result.context.covers(dot) == @has_seen(dot) }
+  claim result.context.counter_count() == @counter_count()
   claim every dot: Dot<R> {
     if @value_at(dot) is some(value) {
       any shown in result.values { identical(shown, view(value)) }
@@ -163,6 +165,7 @@ pub fn Register.read_as<R, V, U>(self, view: fn(V) -> U) -> Reading<R, U> {
 // alone, say just after a write, could replace values that its holder never saw.
 fn Register.context(self) -> Context<R> {
   claim every dot: Dot<R> { result.covers(dot) == @has_seen(dot) }
+  claim result.counter_count() == @counter_count()
 
   Context { latest: @entries.map(entry => Dot { replica: entry.replica, counter: entry.counter }) }
 }

@@ -5,7 +5,9 @@
 // history, and call the real register. So the type's claims hold after any steps, in any order.
 part proofs/network
 
-import ./mvregister { Context, Counter, Dot, Register, dots_decide_equality }
+import ./mvregister {
+  Context, Counter, Dot, Register, dots_decide_equality, dots_name_the_values, one_counter_each,
+}
 
 type Note = Register<Text, Text>
 
@@ -172,4 +174,31 @@ pub proof fn unseen_value_is_shown(network: Network, note: Note, dot: Dot<Text>)
 pub proof fn seen_value_is_gone(network: Network, note: Note, later: Dot<Text>, dot: Dot<Text>) {
   require network.has_state(note), note.has_seen(later), had_seen(network.writes, later, dot)
   claim note.has_replaced(dot)
+}
+
+// However many writes and clients there have been, a register has at most one counter for each
+// replica that has accepted a write. A read's context has as many.
+pub proof fn counters_are_few(network: Network, note: Note, writers: [Text]) {
+  require network.has_state(note)
+  require every dot, _ in network.writes { writers.has(dot.replica) }
+  claim note.counter_count() <= writers.size
+
+  one_counter_each(note, writers)
+}
+
+// It stores one value for each write that it knows of and that no write it knows of had seen.
+pub proof fn only_survivors_are_stored(network: Network, note: Note) {
+  require network.has_state(note)
+
+  spec dots = note.current_dots()
+  claim note.value_count() == dots.size
+  claim every dot: Dot<Text> {
+    dots.has(dot)
+      == (note.has_seen(dot) and not any later: Dot<Text> {
+        note.has_seen(later) and had_seen(network.writes, later, dot)
+      })
+  }
+
+  prove follows_from(note, network.writes)
+  dots_name_the_values(note)
 }

@@ -35,6 +35,10 @@ pub spec fn Register.is_consistent_with(self, other: Register<R, V>) -> Bool {
   }
 }
 
+// How many counters there are. Besides those, a register stores only its `value_count` values.
+pub spec fn Context.counter_count(self) -> Int { @latest.size }
+pub spec fn Register.counter_count(self) -> Int { @entries.size }
+
 pub spec fn Register.value_count(self) -> Int { @entries.sum(entry => entry.values.size) }
 
 // The surviving values, as a read lists them, and the dot of each. `read_is_in_order` in

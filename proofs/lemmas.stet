@@ -38,7 +38,7 @@ internal proof fn dots_name_the_values<R: Key + Ordered + Copy + Owned, V: Owned
   register: Register<R, V>,
 ) {
   spec dots = register.current_dots()
-  claim dots.size == register.current_values().size
+  claim dots.size == register.current_values().size and dots.size == register.value_count()
   claim every i, dot in dots {
     identical(register.value_at(dot), some(register.current_values()[i]))
   }
@@ -59,6 +59,7 @@ proof fn dots_name_values_in<R: Key + Ordered + Copy + Owned, V: Owned>(entries:
 
   spec dots = dots_in(entries)
   claim dots.size == values_in(entries).size
+    and dots.size == entries.sum(entry => entry.values.size)
   claim every i, dot in dots {
     entry_of(entries, dot.replica) is some(entry)
       and identical(entry.value_of(dot.counter), some(values_in(entries)[i]))
@@ -87,6 +88,24 @@ proof fn has_one_value<R: Key + Ordered + Copy + Owned, V: Owned>(
   prove register.value_at(only) is not none
   prove dots.size >= 1 and identical(dots[0], only)
   prove dots.size < 2 or identical(dots[1], only)
+}
+
+internal proof fn one_counter_each<R: Key + Ordered + Copy + Owned, V: Owned>(
+  register: Register<R, V>,
+  writers: [R],
+) {
+  require every dot: Dot<R> {
+    if register.has_seen(dot) { writers.has(dot.replica) }
+  }
+
+  claim register.counter_count() <= writers.size
+
+  neighbors_order_all(register.entries)
+  prove every entry in register.entries { writers.has(entry.replica) } by {
+    prove register.has_seen(Dot { replica: entry.replica, counter: entry.counter })
+  }
+
+  pigeonhole(register.entries, entry => entry.replica, writers)
 }
 
 // There's only one way to store what a register knows.

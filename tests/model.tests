@@ -1,5 +1,6 @@
-// Compares the package with a model that's written from the spec's words. The model has no dots or
-// counters: it names every write by its value, and remembers whole sets of writes.
+// Compares the package with a model that's written from the spec's words. The model keeps no dots
+// or counters: it names every write by its value, and remembers whole sets of writes.
+import json
 import mvregister { Context, Register }
 import random
 
@@ -82,6 +83,24 @@ fn World.run(edit self, step: Step) {
   }
 }
 
+// All that a register should store: a count for each replica that's known to have written, and the
+// surviving values.
+data Stored is json.Json { entries: List<StoredEntry> }
+data StoredEntry { replica: Int, counter: Int, values: List<Write> }
+
+fn Model.stored(self) -> Stored {
+  known = @received.union(@seen).keys()
+  current = @current()
+  var entries = List<StoredEntry>()
+  for replica in 0..4 {
+    counter = known.count(write => write.0 == replica)
+    values = current.filter(write => write.0 == replica)
+    if counter > 0 { entries.push(StoredEntry { replica, counter, values }) }
+  }
+
+  Stored { entries }
+}
+
 fn expect_agreement(world: World) {
   for node in world.nodes {
     reading = node.register.read()
@@ -91,6 +110,7 @@ fn expect_agreement(world: World) {
     expect times.values == node.model.current().map(write => write.1)
     expect times.context == reading.context
 
+    expect json.encode(node.register) == json.encode(node.model.stored())
     expect node.model.current().is_empty() == node.model.received.is_empty()
     for other in world.nodes {
       if node.model.received == other.model.received { expect node.register == other.register }
