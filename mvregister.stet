@@ -347,6 +347,7 @@ fn merge_shared<R: Key + Ordered + Copy + Owned, V: Owned>(
 
   var newcomers = List<Entry<R, V>>()
   for done, entry in take incoming {
+    // This is why the newcomers stay in order.
     invariant every newcomer in newcomers {
       every i in done..old incoming.size { newcomer.replica < (old incoming)[i].replica }
     }

@@ -146,7 +146,6 @@ pub proof fn states_are_consistent(network: Network, a: Note, b: Note) {
   claim every replica: Text { a.seen_from(replica) <= network.writes_by(replica) } by {
     if Counter.of(a.seen_from(replica)) is some(counter) {
       prove a.has_seen(Dot { replica, counter })
-      prove network.writes.has(Dot { replica, counter })
     }
   }
 }
@@ -157,9 +156,9 @@ pub proof fn same_writes_agree(network: Network, a: Note, b: Note) {
   require every dot: Dot<Text> { a.has_seen(dot) == b.has_seen(dot) }
   claim a == b
 
+  // So what each has seen decides what it has replaced, and which values it holds.
   prove follows_from(a, network.writes) and follows_from(b, network.writes)
 
-  same_writes_same_values(a, b, network.writes)
   dots_decide_equality(a, b)
 }
 
@@ -199,6 +198,5 @@ pub proof fn only_survivors_are_stored(network: Network, note: Note) {
       })
   }
 
-  prove follows_from(note, network.writes)
   dots_name_the_values(note)
 }

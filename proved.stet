@@ -74,6 +74,7 @@ pub proof fn network_merges_commute(network: Network, a: Note, b: Note) {
   require network.has_state(a), network.has_state(b)
   claim merged(a, b) == merged(b, a)
 
+  // This is the condition that the law asks for.
   states_are_consistent(network, a, b)
   merge_is_commutative(a, b)
 }

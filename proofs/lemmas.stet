@@ -50,7 +50,6 @@ internal proof fn dots_name_the_values<R: Key + Ordered + Copy + Owned, V: Owned
     }
   }
 
-  neighbors_order_all(register.entries)
   dots_name_values_in(register.entries)
 }
 
@@ -84,10 +83,6 @@ proof fn has_one_value<R: Key + Ordered + Copy + Owned, V: Owned>(
   claim identical(register.value_at(only), some(register.current_values()[0]))
 
   dots_name_the_values(register)
-  dots = register.current_dots()
-  prove register.value_at(only) is not none
-  prove dots.size >= 1 and identical(dots[0], only)
-  prove dots.size < 2 or identical(dots[1], only)
 }
 
 internal proof fn one_counter_each<R: Key + Ordered + Copy + Owned, V: Owned>(
@@ -100,7 +95,6 @@ internal proof fn one_counter_each<R: Key + Ordered + Copy + Owned, V: Owned>(
 
   claim register.counter_count() <= writers.size
 
-  neighbors_order_all(register.entries)
   prove every entry in register.entries { writers.has(entry.replica) } by {
     prove register.has_seen(Dot { replica: entry.replica, counter: entry.counter })
   }

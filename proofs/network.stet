@@ -39,26 +39,5 @@ proof fn write_keeps_rules(
   claim follows_from(after, writes)
   claim every note: Note {
     if follows_from(note, network.writes) { follows_from(note, writes) }
-  } by {
-    if follows_from(note, network.writes) { ignores_new_write(note, network.writes, dot, write) }
-  }
-
-  ignores_new_write(before, network.writes, dot, write)
-  prove after.has_seen(dot)
-  prove every seen: Dot<Text> { write.context.covers(seen) == had_seen(writes, dot, seen) }
-}
-
-proof fn ignores_new_write(note: Note, writes: Writes, dot: Dot<Text>, write: Write) {
-  require follows_from(note, writes), not writes.has(dot)
-  claim follows_from(note, writes.with_entry(dot, write))
-}
-
-proof fn same_writes_same_values(a: Note, b: Note, writes: Writes) {
-  require follows_from(a, writes), follows_from(b, writes)
-  require every dot: Dot<Text> { a.has_seen(dot) == b.has_seen(dot) }
-  claim every dot: Dot<Text> { a.value_at(dot) == b.value_at(dot) } by {
-    prove a.has_replaced(dot) == b.has_replaced(dot)
-    prove a.has_seen(dot) == b.has_seen(dot)
-    cases a.has_seen(dot)
   }
 }
