@@ -59,28 +59,57 @@ V can. A register keeps a counter for each replica that has written to it, and t
   the register itself, that's a rollback.
 
 ## What's proved
-The proofs are checked for registers whose identifiers and values are Text. The code is the same for
-other types. The claims are in mvregister.stet and proved.stet, in the words of terms.stet.
+The claims are in mvregister.stet, proved.stet and network.stet, in the words of terms.stet.
+
+**Of each call,** whatever the registers and contexts:
 - A write stores its value, discards every value that its context covers, and keeps all the others.
   Two writes from one old context both survive, even through one replica.
+- A write is refused only for the two reasons above, and then changes nothing.
+- `read` returns one value for each surviving write and no others, by replica and then oldest first.
+  Its context covers exactly the writes that the register has seen. `read_as` returns the view of
+  each of those values, in the same order, with the same context.
+- If there are several values, `resolve` stores what `combine` makes of all of them, which is then
+  the only value. It doesn't affect writes that have yet to arrive. Otherwise it changes nothing. It
+  only fails if `combine` does or the counter is used up, and then changes nothing either.
 - Through any series of writes and merges, a value stays until a context covers it or a merged
   register has replaced it, and a replaced value never comes back.
 - Merging is associative and idempotent. It's also commutative, and replicas that merge the same
   states in any order or repetition are equal, provided that no two different values were given the
-  same replica and number. Merges keep that so, and so does a write by a replica that isn't behind
-  on its own writes.
-- `read` returns all the current values and no others, and its context covers exactly the writes
-  that the register has seen. `read_as` has the same context, and leaves out no value.
-- A write is refused only for the two reasons above, and then changes nothing.
-- `resolve` changes nothing unless there are several values, and then replaces them all.
+  same replica and number.
 - A register or a context lists each replica once, and no index or counter goes out of range.
 
+**Of whole histories,** in which each replica has its own identifier and is never rolled back, and
+each context is empty or comes from a read. There may be any number of replicas and clients, who
+read, write, resolve and merge, with messages that are lost, late, repeated or reordered:
+- No two values are given the same replica and number, so those laws of merging always apply.
+- Replicas that know of the same writes are equal. A replica knows of a write once that has arrived,
+  or a later write that had seen it has.
+- A replica holds a write's value exactly if it knows of that write, and of no later one that had
+  seen it.
+- A write is never refused with `:context_ahead`.
+- A register has at most one counter for each replica that has accepted a write, and so does the
+  context of a read. It has no values but the surviving ones.
+
+**Where the proofs stop.**
+- They're checked for registers whose identifiers and values are Text, and for the few `combine` and
+  `view` functions in this project. The code is the same for others.
+- They're about calls that return, so they assume that memory doesn't run out.
+- They count counters and values, and not bytes.
+- They pass registers and contexts around as values, and not as JSON or bytes.
+- Nothing here can show that your replicas keep to "What you have to do".
+
 ## What's only tested
-- That whole histories behave as the spec says: four replicas and three clients, with late, repeated
-  and reordered messages, are compared with a model that remembers every write.
-- The order of a read's values, the value that `resolve` stores, and a `combine` that fails.
-- That JSON and bytes read back as they were written. Decoding checks at run time that replicas are
-  in order, and that counters are positive and cover their values.
+- That a conflict gives its memory back, whether it's settled at once or a little at a time. The
+  room that's kept for a replica's values stays under four times their number, plus 16.
+- That JSON and bytes read back as they were written, and that a register's JSON holds nothing but
+  its counters and surviving values.
+- That other types behave as Text does. Histories of four replicas and three clients, with Int
+  identifiers, are compared after each step with a model that remembers every write. There's also a
+  test of values that can't be copied, and one that a float is refused as an identifier.
+- That `resolve` calls `combine` just once, and only if there's a conflict.
+
+## What's checked at run time
+Decoding checks that replicas are in order, and that counters are positive and cover their values.
 
 ## Speed
 A read, a write or a merge takes about n log n steps for n replicas, plus the time to copy or move
