@@ -11,8 +11,62 @@ stet new app tool empty > /dev/null
 cd app
 stet add "$package" local/mvregister
 
-# The program is the example in README.md.
+# First, the example in README.md.
 sed -n '/^```stet$/,/^```$/{/^```/!p;}' "$package/README.md" > src/main.stet
 stet release
 test "$(out/app)" = "coffee, cocoa
 coffee or cocoa"
+
+# Then every call and both formats, on several kinds of type, in a program that may never panic.
+cat > src/main.stet <<'END'
+must not panic
+
+import bytes { Bytes }
+import json { Json }
+import local/mvregister { Context, Reading, Register }
+import uuid
+
+data Doc is Json, Bytes { title: Text, tags: Map<Text, Int> }
+data Undecided {}
+unique type Ticket { seat: Int }
+
+fn settle<R: Key + Ordered + Copy + Owned, V: Owned + Copy>(a: R, b: R, value: V) -> Register<R, V> {
+  var ours = Register<R, V>.new(), theirs = Register<R, V>.new()
+  ours.write(a, Context.empty(), copy value)
+  theirs.write(b, Context.empty(), copy value)
+  ours.merge(theirs)
+  ours.resolve(a, values => copy (values.first() else fail Undecided {}))
+  ours.write(a, ours.read().context, copy value)
+  ours
+}
+
+fn main() {
+  texts = settle<Text, Text>("a", "b", "tea")
+  floats = settle<(Text, u8), F64>(("a", 1), ("a", 2), 1.5)
+  docs = settle<uuid.Uuid, Doc?>(uuid.v4(Random.bytes(16)), uuid.v4(Random.bytes(16)), none)
+
+  var tickets = Register<Int, Ticket>.new(), others = Register<Int, Ticket>.new()
+  others.write(1, Context.empty(), Ticket { seat: 12 })
+  tickets.merge(others)
+  seats = tickets.read_as(ticket => ticket.seat)
+
+  checks = [
+    texts.read().values == ["tea"] and floats.read().values == [1.5] and seats.values == [12],
+    json.try_decode<Register<uuid.Uuid, Doc?>>(json.encode(docs)) == docs,
+    bytes.try_decode<Register<uuid.Uuid, Doc?>>(bytes.encode(docs)) == docs,
+    json.try_decode<Reading<Int, Int>>(json.encode(seats)) == seats,
+    bytes.try_decode<Reading<Int, Int>>(bytes.encode(seats)) == seats,
+  ]
+
+  Console.print("{checks.all(passed => passed)}")
+}
+END
+
+# A guard is only proved if the program reaches it, so a new call has to be added above.
+for call in $(sed -n 's/^pub fn \([A-Za-z]*\.\)\{0,1\}\([a-z_]*\).*/\2/p' "$package/mvregister.stet"); do
+  grep -q "\.$call(" src/main.stet || { echo "the program never calls $call"; exit 1; }
+done
+
+stet accept
+stet release
+test "$(out/app)" = true
