@@ -202,11 +202,9 @@ pub fn Register.write(edit self, replica: R, context: Context<R>, take value: V)
   }
 
   covered = Register<R, V>.having_replaced(context)
-  written = @counter_of(replica)
-  if covered.counter_of(replica) > written { fail :context_ahead }
-  if written == Int.max_value() { fail :counter_exhausted }
-  @merge(covered)
+  if covered.counter_of(replica) > @counter_of(replica) { fail :context_ahead }
   @append(replica, value)
+  @merge(covered)
 }
 
 // A register that has no values, and knows that every write which the context covers is replaced.
@@ -279,16 +277,19 @@ pub fn Register.resolve<R, V: Owned + Copy, E>(
   true
 }
 
-// Stores a value as the replica's next write.
-fn Register.append(edit self, replica: R, take value: V) {
-  proved require @seen_from(replica) < Int.max_value()
-  claim @seen_from(replica) == (old self).seen_from(replica) + 1
+// Stores a value as the replica's next write, unless its counter is used up.
+fn Register.append(edit self, replica: R, take value: V) fails WriteError {
+  spec last = (old self).seen_from(replica)
+
+  claim if last == Int.max_value() { fails :counter_exhausted } else { succeeds }
+  claim if fails { identical(self, old self) }
+  claim if succeeds { @seen_from(replica) == last + 1 }
   claim every other: R {
     other == replica or @seen_from(other) == (old self).seen_from(other)
   }
 
   claim every dot: Dot<R> {
-    if dot.replica == replica and dot.counter == @seen_from(replica) {
+    if succeeds and dot.replica == replica and dot.counter == last + 1 {
       identical(@value_at(dot), some(old value))
     } else {
       identical(@value_at(dot), (old self).value_at(dot))
@@ -297,6 +298,8 @@ fn Register.append(edit self, replica: R, take value: V) {
 
   at = @entries.partition_point(entry => entry.replica < replica)
   if at < @entries.size and @entries[at].replica == replica {
+    // An importer's release only sees that the sum fits if the test is here, and not in the caller.
+    if @entries[at].counter == Int.max_value() { fail :counter_exhausted }
     @entries[at].counter += 1
     @entries[at].values.push(value)
   } else {
@@ -405,8 +408,11 @@ fn position_of<R: Key + Ordered + Copy + Owned, V: Owned>(
   replica: R,
 ) -> Int? {
   proved require is_ascending(entries)
+
+  // This stands alone, since an importer's release only uses short claims to prove an index safe.
+  claim if result is some(at) { 0 <= at < entries.size }
   claim if result is some(at) {
-    0 <= at < entries.size and identical(entry_of(entries, replica), some(entries[at]))
+    identical(entry_of(entries, replica), some(entries[at]))
   } else {
     entry_of(entries, replica) is none
   }

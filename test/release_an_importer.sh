@@ -14,7 +14,7 @@ stet add "$package" local/mvregister
 # First, the example in README.md.
 sed -n '/^```stet$/,/^```$/{/^```/!p;}' "$package/README.md" > src/main.stet
 stet release
-test "$(out/app)" = "coffee, cocoa
+test "$(out/main)" = "coffee, cocoa
 coffee or cocoa"
 
 # Then every call and both formats, on several kinds of type, in a program that may never panic.
@@ -69,4 +69,4 @@ done
 
 stet accept
 stet release
-test "$(out/app)" = true
+test "$(out/main)" = true
