@@ -1,4 +1,6 @@
 // Laws about several calls. This file is only here for its proofs, and users can't import it.
+import bytes
+import json
 import ./mvregister { Context, Dot, Reading, Register, dots_decide_equality, dots_name_the_values }
 import ./network { Network, states_are_consistent }
 
@@ -200,4 +202,20 @@ pub fn read_copies(note: Note) -> Reading<Text, Text> {
   claim result == note.read()
 
   note.read_as(value => copy value)
+}
+
+// Saving or sending a register changes nothing, and nor does a context's trip to a client and back.
+pub fn register_reads_back(note: Note) {
+  claim json.try_decode<Note>(json.encode(note)) == note
+  claim bytes.try_decode<Note>(bytes.encode(note)) == note
+}
+
+pub fn context_reads_back(context: Context<Text>) {
+  claim json.try_decode<Context<Text>>(json.encode(context)) == context
+  claim bytes.try_decode<Context<Text>>(bytes.encode(context)) == context
+}
+
+pub fn reading_reads_back(reading: Reading<Text, Text>) {
+  claim json.try_decode<Reading<Text, Text>>(json.encode(reading)) == reading
+  claim bytes.try_decode<Reading<Text, Text>>(bytes.encode(reading)) == reading
 }
