@@ -65,6 +65,21 @@ spec fn Network.writes_by(self, replica: Text) -> Int {
   @replicas.get(replica)?.seen_from(replica) else 0
 }
 
+spec fn Network.knows_of(self, replica: Text, dot: Dot<Text>) -> Bool {
+  @replicas.get(replica) is some(note) and note.has_seen(dot)
+}
+
+// Whether someone who reads or merges this snapshot learns of the write.
+spec fn Network.shows(self, snapshot: Size, dot: Dot<Text>) -> Bool {
+  @snapshots.get(snapshot) is some(note) and note.has_seen(dot)
+}
+
+// Whether the replica's latest write had seen this one.
+spec fn Network.latest_had_seen(self, replica: Text, dot: Dot<Text>) -> Bool {
+  Counter.of(@writes_by(replica)) is some(counter)
+    and had_seen(@writes, Dot { replica, counter }, dot)
+}
+
 // A replica's register is kept for a message or a client.
 pub fn Network.take_snapshot(edit self, replica: Text) {
   claim @snapshots == old @snapshots + [(old @replicas).get(replica) else Note.new()]
@@ -74,10 +89,8 @@ pub fn Network.take_snapshot(edit self, replica: Text) {
 
 // A snapshot arrives at a replica. One that's out of range stands for a new register.
 pub fn Network.deliver(edit self, replica: Text, snapshot: Size) {
-  claim if @snapshots.get(snapshot) is some(sent) {
-    @replicas.get(replica) is some(note) and every dot: Dot<Text> {
-      if sent.has_seen(dot) { note.has_seen(dot) }
-    }
+  claim every dot: Dot<Text> {
+    @knows_of(replica, dot) == ((old self).knows_of(replica, dot) or @shows(snapshot, dot))
   }
 
   var note = copy @replicas.get(replica) else Note.new()
@@ -90,6 +103,9 @@ pub fn Network.write(edit self, replica: Text, snapshot: Size, value: Text) {
   // An honest write is never taken for a rollback.
   claim if (old self).writes_by(replica) < Int.max_value() { succeeds }
   claim if succeeds { @has_added(old self, replica, value) }
+  claim if succeeds {
+    every dot: Dot<Text> { @latest_had_seen(replica, dot) == @shows(snapshot, dot) }
+  }
 
   context = if @snapshots.get(snapshot) is some(seen) {
     seen.read().context
@@ -109,7 +125,16 @@ pub fn Network.write(edit self, replica: Text, snapshot: Size, value: Text) {
 // A replica resolves its conflict, if it has one. That's a write which has seen all that it holds.
 pub fn Network.resolve(edit self, replica: Text) -> Text? {
   claim if (old self).writes_by(replica) < Int.max_value() { succeeds }
+  claim if succeeds {
+    (result is not none) == ((old @replicas).get(replica) is some(note) and note.value_count() >= 2)
+  }
+
   claim if succeeds and result is some(value) { @has_added(old self, replica, value) }
+  claim if succeeds and result is not none {
+    every dot: Dot<Text> {
+      @latest_had_seen(replica, dot) == (old self).knows_of(replica, dot)
+    }
+  }
 
   var note = copy @replicas.get(replica) else Note.new()
   spec before = note
