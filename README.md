@@ -38,7 +38,7 @@ demo/main.stet is a notes app with offline edits. A key-value store would keep a
 | `read_as(view)` | The same, with `view(value)` in place of each value, for those that can't or shouldn't be copied. |
 | `write(replica, context, value)` | Stores a value and discards those that the context covers, even if they only arrive later. The context may be from a read at any replica, or `Context.empty()`. |
 | `merge(other)` | Takes in the writes that another replica's copy has received. |
-| `resolve(replica, combine)` | If there are several values, writes `combine(values)` over them and returns true. |
+| `resolve(replica, combine)` | If there are several values, writes `combine(values)` over them and returns true. Like `read`, it needs values that can be copied. |
 
 `Register`, `Context` and `Reading` can be compared with `==` and written as JSON or bytes, if R and
 V can. A register keeps a counter for each replica that has written to it, and the surviving values:
@@ -49,12 +49,18 @@ V can. A register keeps a counter for each replica that has written to it, and t
 - **Give each replica its own identifier, and never write from a rolled-back state.** Save a write
   before you let anyone read or merge it. A replica that loses its data or is restored from a backup
   needs a new identifier. `write` fails with `:context_ahead` if the context has seen writes by this
-  replica that its register hasn't, but it can't detect every rollback.
+  replica that its register hasn't, but it can't detect every rollback. After one that it misses,
+  replicas can disagree however often they merge, and a value can be lost without warning.
 - **Write with the context of the values that your user saw.** To write again, read again, and show
   what comes back. Reusing the old context keeps both writes.
 - **Use a context only with the key that it was read from.** Contexts and merged registers are
   trusted, so sign a context that passes through a client you don't trust. A forged one can discard
   unseen values, or use up a replica's counter, so that its writes fail with `:counter_exhausted`.
+- **Have `combine` cope with values that overlap,** as the demo's union does, or resolve at only one
+  replica. If two resolve at once, their results conflict in turn, so joining texts as in the
+  example above would double them each time.
+- **If contexts pass through JavaScript as JSON, identify replicas by Text or by small numbers.** It
+  rounds an Int above 2^53, and the write then keeps the values that it should have replaced.
 - **To delete, write a value that says so,** such as the none of a `Register<R, V?>`. If you drop
   the register itself, that's a rollback.
 
@@ -77,6 +83,7 @@ The claims are in mvregister.stet, proved.stet and network.stet, in the words of
   states in any order or repetition are equal, provided that no two different values were given the
   same replica and number.
 - A register or a context lists each replica once, and no index or counter goes out of range.
+- A register, a context or a reading that's written as JSON or bytes reads back as it was.
 
 **Of whole histories,** in which each replica has its own identifier and is never rolled back, and
 each context is empty or comes from a read. There may be any number of replicas and clients, who
@@ -95,18 +102,18 @@ read, write, resolve and merge, with messages that are lost, late, repeated or r
   `view` functions in this project. The code is the same for others.
 - They're about calls that return, so they assume that memory doesn't run out.
 - They count counters and values, and not bytes.
-- They pass registers and contexts around as values, and not as JSON or bytes.
 - Nothing here can show that your replicas keep to "What you have to do".
 
 ## What's only tested
 - That a conflict gives its memory back, whether it's settled at once or a little at a time. The
   room that's kept for a replica's values stays under four times their number, plus 16.
-- That JSON and bytes read back as they were written, and that a register's JSON holds nothing but
-  its counters and surviving values.
+- That a register's JSON holds nothing but its counters and surviving values.
 - That other types behave as Text does. Histories of four replicas and three clients, with Int
   identifiers, are compared after each step with a model that remembers every write. There's also a
   test of values that can't be copied, and one that a float is refused as an identifier.
 - That `resolve` calls `combine` just once, and only if there's a conflict.
+- That a program which adds this package can be released, even under `must not panic`. A script
+  releases the example above, and a program that makes every call.
 
 ## What's checked at run time
 Decoding checks that replicas are in order, and that counters are positive and cover their values.
@@ -115,4 +122,5 @@ Decoding checks that replicas are in order, and that counters are positive and c
 A read, a write or a merge takes about n log n steps for n replicas, plus the time to copy or move
 the surviving values. In bench/main.stet, a read, a write and a merge on five replicas together take
 about 0.35 µs. A million conflicting writes take 35 ms, and building, merging, decoding and
-resolving a register with a million replicas takes half a second.
+resolving a register with a million replicas takes half a second. Each merge that brings a new
+replica goes through all the others, so merging in 10,000 one at a time takes as long.
