@@ -1,23 +1,10 @@
 # Notes
 
 ## Open questions about the spec
-- **What should a write do when it can tell that its replica was rolled back?** The spec only says
-  that this must not happen. If a write's context has seen more of that replica's own writes than
-  the register has, the write is refused and nothing changes. Accepting it would hide the fault.
-- **Should a merge report a rollback too?** A restored replica that reads and writes before it syncs
-  gives a second value the same number. Merging doesn't notice, so each copy keeps its own, and the
-  next write discards both. A merge could fail when it meets the two, but values would then need
-  `==`, and it would still miss some rollbacks.
-- **Should a context be tied to its key?** The spec leaves contexts to the builder, and here they're
-  trusted. One that's forged or from another key can discard unseen values, or use up another
-  replica's counter for good. An identifier for each register would catch the mix-up, at the cost of
-  storing it. Only a signature would stop a forgery.
-- **Does resolving a conflict count as a write?** The spec leaves resolution to the builder. Here it
-  does, so two replicas that resolve the same conflict at once have a new conflict between the two
-  results, even if those are equal. If both resolve after every exchange, it may never settle.
-- **Should a retired replica's counter ever be dropped?** Here it stays for good, so a register that
-  10,000 replicas have written has a context of about 290 KB in JSON. Dropping one safely would take
-  the agreement of all the replicas.
+- **Does the version from before saves have to read the bytes of a program that never saves?** The
+  ticket only excuses it from reading what saving produces, so here it does, and replicas can be
+  upgraded one at a time. That takes a hand-written encoding of one field. If all the replicas can
+  be upgraded at once, a derived one would be simpler, and the prover could follow it.
 
 ## Rules that must always hold
 1. My value is never discarded unless a later write has seen it, even if someone else writes from
@@ -26,14 +13,33 @@
 3. Replicas that have received the same writes agree, whatever the order, grouping or repetition
    of their merges.
 4. A read shows me every current value, and its context covers no current value that I wasn't shown.
-5. A write that's refused changes nothing.
-6. A register grows with its replicas and surviving values, and not with its writes or clients.
+   No read, resolve or save covers a write that has yet to arrive, unless it's known to be replaced.
+5. A write or a save that's refused changes nothing.
+6. A register or a context grows with its replicas and with the values that are current as far as it
+   knows, and not with its writes or clients. Saving for ever makes neither grow.
 7. I can release a program that uses this package.
+8. However often I save, and through whichever replicas, I never discard a value that I haven't read
+   or saved myself, unless another write had already replaced it.
+9. If I give each save the context from my last, my earlier drafts are gone wherever my latest
+   arrives, and never come back.
 
-Rules 1 to 3 depend on each replica having its own identifier and never writing from a rolled-back
-state, and on each context coming from a read of the same register.
+A save is a write. Rules 1 to 3, 8 and 9 depend on each replica having its own identifier and never
+writing from a rolled-back state, and on each context coming from a read or a save of the same
+register.
 
 ## Other rules that a user would notice
+- A write whose context is ahead of its replica is refused. It's ahead if it covers any write by
+  that replica which the register hasn't seen, even one that's earlier than another that it has.
+- A merge reports no rollback.
+- Contexts are trusted, and aren't tied to a key.
+- Resolving is a write, so two replicas that resolve at once conflict again, even over equal results.
+- A retired replica's counter stays for good.
+- A save's context covers the saved value, all that the given context covered, and every write that
+  its copy knows to be replaced, and nothing else.
+- A save's count of other values leaves out those that its copy knows of but lacks.
+- Contexts that cover the same writes are equal, whether they came from a read or a save.
+- What the version from before saves stored still loads, and a program that never saves still writes
+  the same JSON and bytes.
 - Equal values from separate writes are both kept, and both are shown.
 - A write that's sent twice counts as two writes.
 - A refused write doesn't hand its value back, so one that can't be copied is gone.
