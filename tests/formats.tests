@@ -1,5 +1,6 @@
 // Registers travel between replicas, and contexts go to clients and back.
 import bytes
+import codec
 import json
 import mvregister { Context, Reading, Register }
 
@@ -20,6 +21,31 @@ test "the JSON of a register and of a reading is as documented" {
   expect json.encode(sample().read())
     == `{"values":["coffee","cocoa"],`
       + `"context":{"latest":[{"replica":"a","counter":1},{"replica":"b","counter":2}]}}`
+}
+
+fn expect_stored_as<T: bytes.Bytes<bytes.Anywhere> + Equal + Owned>(value: T, hex: Str) {
+  expect codec.hex(bytes.encode(value)) == hex
+  expect codec.from_hex(hex) is some(stored) and bytes.try_decode<T>(stored) == value
+}
+
+// The version from before saves wrote these. It can't read a record that has any other field.
+test "a program that never saves reads and writes the bytes that it always has" {
+  entries = "a2038f427c78e89001604161026246636f6666656545636f636f614162"
+  context = "813603a2028f42e890014161024162"
+  expect_stored_as(sample(), "81abed" + entries)
+  expect_stored_as(sample().read().context, context)
+  expect_stored_as(sample().read(), "827c78fb9c6246636f6666656545636f636f61" + context)
+  expect_stored_as<List<Note>>([sample(), Note.new()], "a201abed" + entries + "60")
+}
+
+test "the JSON from before saves still loads" {
+  register = `{"entries":[{"replica":"a","counter":1,"values":[]},`
+    + `{"replica":"b","counter":2,"values":["coffee","cocoa"]}]}`
+  context = `{"latest":[{"replica":"a","counter":1},{"replica":"b","counter":2}]}`
+  reading = `{"values":["coffee","cocoa"],"context":` + context + "}"
+  expect json.decode<Note>(register) == sample()
+  expect json.decode<Context<Text>>(context) == sample().read().context
+  expect json.decode<Reading<Text, Text>>(reading) == sample().read()
 }
 
 type Replica = Int where 0 <= it < 3
