@@ -12,6 +12,7 @@ must only panic explicitly
 
 import bytes { Bytes }
 import json { Json }
+import ./tally { Tally, is_listed }
 
 // A replica's first write is number 1.
 pub type Counter = Int where it >= 1
@@ -19,10 +20,13 @@ pub type Counter = Int where it >= 1
 // The name of one write. Callers only need it to use this package's claims in their own proofs.
 pub data Dot<R: Key + Ordered + Copy + Owned> { replica: R, counter: Counter }
 
-// What a read saw, as a version vector: each dot here stands for itself and for all of its
-// replica's earlier writes. Use a context only with the register that it came from, or with another
-// replica's copy of that register.
-pub type Context<R: Key + Ordered + Copy + Owned> { latest: List<Dot<R>> }
+// The writes of one replica that a context covers.
+data Covered<R: Key + Ordered + Copy + Owned> { replica: R, counter: Tally }
+  where counter.held().is_empty(), "can't hold values"
+
+// What a writer has seen, as a version vector that may have gaps. Use a context only with the
+// register that it came from, or with another replica's copy of that register.
+pub type Context<R: Key + Ordered + Copy + Owned> { latest: List<Covered<R>> }
   claim every i in 1..@latest.size { @latest[i - 1].replica < @latest[i].replica },
     "must list each replica once, in order"
 
@@ -37,25 +41,40 @@ pub fn Context.empty() -> Context<R> {
   Context { latest: [] }
 }
 
-// What a register knows of one replica's writes. It has seen those numbered 1 to `counter`, and
-// `values` holds the last few, oldest first. A context that covers a write also covers that
-// replica's earlier ones, so the survivors never have gaps, and their dots needn't be stored.
-data Entry<R: Key + Ordered + Copy + Owned, V: Owned> {
+// What a register knows of one replica's writes. `counter` says which it has seen, and which of
+// those `values` belong to, oldest first. The others that it has seen have been replaced.
+type Entry<R: Key + Ordered + Copy + Owned, V: Owned> {
   replica: R,
-  counter: Counter,
+  counter: Tally,
   values: List<V>,
-} where values.size <= counter, "can't have more values than writes"
+} where values.size <= counter.last(), "can't have more values than writes"
+  claim @counter is :up_to(_) or @counter.held().size == @values.size, "must number each value"
 
-// The writes numbered up to this one have been replaced.
-fn Entry.replaced(self) -> Int { @counter - @values.size }
+Entry is Equal
+pub Entry<R: Key + Ordered + Copy + Owned + Json, V: Owned + Json> is Json
+pub Entry<R: Key + Ordered + Copy + Owned + Bytes<For>, V: Owned + Bytes<For>> is Bytes
 
 // Keeps the values that neither entry knows to be replaced.
 fn Entry.merge(edit self, take other: Entry<R, V>) {
   claim @is_merge_of(old self, old other)
 
-  counter = max(@counter, other.counter)
-  survivors = counter - max(@replaced(), other.replaced())
-  unseen = min(counter - @counter, survivors)
+  if @counter is :up_to(_) and other.counter is :up_to(_) {
+    @merge_without_gaps(other)
+  } else {
+    @merge_with_gaps(other)
+  }
+}
+
+// Here each entry's values are its last few writes, so they needn't be looked at one by one.
+fn Entry.merge_without_gaps(edit self, take other: Entry<R, V>) {
+  proved require @counter is :up_to(_), other.counter is :up_to(_)
+  claim @is_merge_of(old self, old other)
+
+  ours = @counter.last()
+  theirs = other.counter.last()
+  counter = max(ours, theirs)
+  survivors = counter - max(ours - @values.size, theirs - other.values.size)
+  unseen = min(counter - ours, survivors)
   discarded = @values.size + unseen - survivors
 
   // A conflict gives its memory back whenever its size falls below a power of two, so that even one
@@ -68,8 +87,43 @@ fn Entry.merge(edit self, take other: Entry<R, V>) {
   values.remove_range(0, discarded)
   values.append(other.values.split_off(other.values.size - unseen))
   if frees_room { values.shrink_to_fit() }
-  @counter = counter
+  @counter = :up_to(counter)
   @values = values
+}
+
+data Numbered<V: Owned> { number: Counter, value: V }
+
+fn Entry.merge_with_gaps(edit self, take other: Entry<R, V>) {
+  claim @is_merge_of(old self, old other)
+
+  their_numbers = other.numbers()
+  var survivors = numbered(@numbers(), @values.take())
+  survivors.retain(
+    ours => not other.counter.has(ours.number) or is_listed(their_numbers, ours.number)
+  )
+  var unseen = numbered(their_numbers, other.values.take())
+  unseen.retain(theirs => not @counter.has(theirs.number))
+
+  // A write that was missing goes between the others.
+  survivors.append(unseen)
+  survivors.sort_with((a, b) => a.number < b.number)
+
+  @counter = @counter.union(other.counter, survivors.map(survivor => survivor.number))
+  for survivor in take survivors { @values.push(survivor.value) }
+}
+
+// The number of each value's write.
+fn Entry.numbers(self) -> List<Counter> {
+  match @counter {
+    :up_to(last) => List.filled_by(@values.size, at => last - @values.size + at + 1)
+    :gapped(gaps) => copy gaps.held
+  }
+}
+
+fn numbered<V: Owned>(numbers: [Counter], take values: List<V>) -> List<Numbered<V>> {
+  var pairs = List<Numbered<V>>()
+  for at, value in take values { pairs.push(Numbered { number: numbers[at], value }) }
+  pairs
 }
 
 // One replica's copy of a register, where R identifies a replica and V is the value's type. R has
@@ -167,7 +221,12 @@ fn Register.context(self) -> Context<R> {
   claim every dot: Dot<R> { result.covers(dot) == @has_seen(dot) }
   claim result.counter_count() == @counter_count()
 
-  Context { latest: @entries.map(entry => Dot { replica: entry.replica, counter: entry.counter }) }
+  Context {
+    latest: @entries.map(entry => Covered {
+      replica: entry.replica,
+      counter: entry.counter.without_values(),
+    }),
+  }
 }
 
 // Stores a value, and discards those that the context covers, including any that only arrive later.
@@ -176,7 +235,7 @@ fn Register.context(self) -> Context<R> {
 pub fn Register.write(edit self, replica: R, context: Context<R>, take value: V) fails WriteError {
   spec last = (old self).seen_from(replica)
 
-  claim if context.seen_from(replica) > last {
+  claim if context.is_ahead_of(old self, replica) {
     fails :context_ahead
   } else if last == Int.max_value() {
     fails :counter_exhausted
@@ -202,7 +261,7 @@ pub fn Register.write(edit self, replica: R, context: Context<R>, take value: V)
   }
 
   covered = Register<R, V>.having_replaced(context)
-  if covered.counter_of(replica) > @counter_of(replica) { fail :context_ahead }
+  if covered.is_ahead_of(self, replica) { fail :context_ahead }
   @append(replica, value)
   @merge(covered)
 }
@@ -210,22 +269,28 @@ pub fn Register.write(edit self, replica: R, context: Context<R>, take value: V)
 // A register that has no values, and knows that every write which the context covers is replaced.
 fn Register.having_replaced(context: Context<R>) -> Register<R, V> {
   claim every replica: R { result.seen_from(replica) == context.seen_from(replica) }
-  claim every dot: Dot<R> { result.value_at(dot) is none }
+  claim every dot: Dot<R> {
+    result.has_seen(dot) == context.covers(dot) and result.value_at(dot) is none
+  }
 
   Register {
-    entries: context.latest.map(dot => Entry {
-      replica: dot.replica,
-      counter: dot.counter,
+    entries: context.latest.map(covered => Entry {
+      replica: covered.replica,
+      counter: covered.counter,
       values: [],
     }),
   }
 }
 
-// How many of a replica's writes the register has seen.
-fn Register.counter_of(self, replica: R) -> Int {
-  claim result == @seen_from(replica)
+// Whether this register has seen a write by the replica that the other hasn't.
+fn Register.is_ahead_of(self, other: Register<R, V>, replica: R) -> Bool {
+  claim result == any dot: Dot<R> {
+    dot.replica == replica and @has_seen(dot) and not other.has_seen(dot)
+  }
 
-  if position_of(@entries, replica) is some(at) { @entries[at].counter } else { 0 }
+  ours = position_of(@entries, replica) else return false
+  theirs = position_of(other.entries, replica) else return true
+  not @entries[ours].counter.is_within(other.entries[theirs].counter)
 }
 
 // If there are two or more values, replaces them with what `combine` makes of them, and returns
@@ -290,20 +355,19 @@ fn Register.append(edit self, replica: R, take value: V) fails WriteError {
 
   claim every dot: Dot<R> {
     if succeeds and dot.replica == replica and dot.counter == last + 1 {
-      identical(@value_at(dot), some(old value))
+      identical(@value_at(dot), some(old value)) and @has_seen(dot)
     } else {
       identical(@value_at(dot), (old self).value_at(dot))
+        and @has_seen(dot) == (old self).has_seen(dot)
     }
   }
 
   at = @entries.partition_point(entry => entry.replica < replica)
   if at < @entries.size and @entries[at].replica == replica {
-    // An importer's release only sees that the sum fits if the test is here, and not in the caller.
-    if @entries[at].counter == Int.max_value() { fail :counter_exhausted }
-    @entries[at].counter += 1
+    if not @entries[at].counter.add_next() { fail :counter_exhausted }
     @entries[at].values.push(value)
   } else {
-    @entries.insert(at, Entry { replica, counter: 1, values: [value] })
+    @entries.insert(at, Entry { replica, counter: :up_to(1), values: [value] })
   }
 }
 
@@ -312,6 +376,10 @@ fn Register.append(edit self, replica: R, take value: V) fails WriteError {
 pub fn Register.merge(edit self, take other: Register<R, V>) {
   claim every replica: R {
     @seen_from(replica) == max((old self).seen_from(replica), (old other).seen_from(replica))
+  }
+
+  claim every dot: Dot<R> {
+    @has_seen(dot) == ((old self).has_seen(dot) or (old other).has_seen(dot))
   }
 
   claim every dot: Dot<R> {

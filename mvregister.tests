@@ -54,7 +54,10 @@ test "a replica that was rolled back refuses a context from its lost writes" {
 }
 
 test "a replica's counter never wraps around" {
-  var note = Note { entries: [Entry { replica: "a", counter: Int.max_value() - 1, values: [] }] }
+  var note = Note {
+    entries: [Entry { replica: "a", counter: :up_to(Int.max_value() - 1), values: [] }],
+  }
+
   note.write("a", Context.empty(), "last")
   before = copy note
   expect note.write("a", note.read().context, "too many") fails :counter_exhausted
@@ -177,7 +180,7 @@ test "a resolver that fails leaves the conflict as it was" {
 
 test "resolving at a replica whose counter is used up leaves the conflict as it was" {
   var note = Note {
-    entries: [Entry { replica: "a", counter: Int.max_value(), values: ["x", "y"] }],
+    entries: [Entry { replica: "a", counter: :up_to(Int.max_value()), values: ["x", "y"] }],
   }
 
   before = copy note

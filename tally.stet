@@ -84,8 +84,57 @@ pub fn Tally.missing(self) -> [Counter] {
   if self is :gapped(gaps) { gaps.missing } else { [] }
 }
 
+pub fn Tally.held(self) -> [Counter] {
+  if self is :gapped(gaps) { gaps.held } else { [] }
+}
+
+pub spec fn Tally.includes(self, number: Int) -> Bool {
+  number <= @last() and not any missed in @missing() { missed == number }
+}
+
 pub fn Tally.has(self, number: Counter) -> Bool {
+  claim result == @includes(number)
+
   number <= @last() and not is_listed(@missing(), number)
+}
+
+// Whether the other tally has every write that this one has.
+pub fn Tally.is_within(self, other: Tally) -> Bool {
+  @last() <= other.last() and other.missing().all(number => not @has(number))
+}
+
+// The same writes, as a context has them.
+pub fn Tally.without_values(self) -> Tally {
+  claim result.held().is_empty()
+
+  match self {
+    :up_to(last) => :up_to(last)
+    :gapped(gaps) => Tally.of(gaps.last, gaps.missing, [])
+  }
+}
+
+// The writes that either tally has, of which these are held.
+pub fn Tally.union(self, other: Tally, take held: List<Counter>) -> Tally {
+  missing = @missing().filter(number => not other.has(number))
+    + other.missing().filter(number => number > @last())
+  Tally.of(max(@last(), other.last()), missing, held)
+}
+
+// Adds the next write, as one that's held. Returns false if there's no number left for it.
+pub fn Tally.add_next(edit self) -> Bool {
+  last = @last()
+  if last == Int.max_value() { return false }
+  match edit self {
+    :up_to(counter) => counter = last + 1
+    :gapped(gaps) => gaps.add_next()
+  }
+
+  true
+}
+
+fn Gaps.add_next(edit self) {
+  @last += 1
+  @held.push(@last)
 }
 
 // Looks for a number among some that are in order.

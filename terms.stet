@@ -1,19 +1,31 @@
 // The terms that the claims are written in. None of this is compiled.
 part of mvregister
 
-// How many of a replica's writes the context covers.
+// The number of the last write by a replica that the context covers. It may leave earlier ones out.
 pub spec fn Context.seen_from(self, replica: R) -> Int {
-  @latest.first_where(dot => dot.replica == replica)?.counter else 0
+  covered_of(@latest, replica)?.counter.last() else 0
 }
 
-pub spec fn Context.covers(self, dot: Dot<R>) -> Bool { dot.counter <= @seen_from(dot.replica) }
+pub spec fn Context.covers(self, dot: Dot<R>) -> Bool {
+  covered_of(@latest, dot.replica) is some(covered) and covered.counter.includes(dot.counter)
+}
 
-// How many of a replica's writes the register knows of, whether or not they've been replaced.
+// Whether the context covers a write by this replica that the register hasn't seen.
+pub spec fn Context.is_ahead_of<R, V: Owned>(self, register: Register<R, V>, replica: R) -> Bool {
+  any dot: Dot<R> {
+    dot.replica == replica and @covers(dot) and not register.has_seen(dot)
+  }
+}
+
+// The number of the last write by a replica that the register has seen. It may lack earlier ones.
 pub spec fn Register.seen_from(self, replica: R) -> Int {
-  entry_of(@entries, replica)?.counter else 0
+  entry_of(@entries, replica)?.counter.last() else 0
 }
 
-pub spec fn Register.has_seen(self, dot: Dot<R>) -> Bool { dot.counter <= @seen_from(dot.replica) }
+// Whether the register holds the write's value, or knows that it has been replaced.
+pub spec fn Register.has_seen(self, dot: Dot<R>) -> Bool {
+  entry_of(@entries, dot.replica) is some(entry) and entry.counter.includes(dot.counter)
+}
 
 // A write's value, if it's one of the current ones.
 pub spec fn Register.value_at(self, dot: Dot<R>) -> V? {
@@ -64,12 +76,17 @@ spec fn dots_in<R: Key + Ordered + Copy + Owned, V: Owned>(entries: [Entry<R, V>
 spec fn Entry.first_dots(self, count: Int) -> [Dot<R>] {
   decreases count
   claim result.size == if count <= @values.size { max(count, 0) } else { 0 }
-  claim every i, dot in result {
-    dot.replica == @replica and dot.counter == @counter - @values.size + i + 1
-  }
+  claim every i, dot in result { dot.replica == @replica and dot.counter == @number_at(i) }
 
   if count <= 0 or count > @values.size { return [] }
-  @first_dots(count - 1) + [Dot { replica: @replica, counter: @counter - @values.size + count }]
+  @first_dots(count - 1) + [Dot { replica: @replica, counter: @number_at(count - 1) }]
+}
+
+spec fn covered_of<R: Key + Ordered + Copy + Owned>(
+  latest: [Covered<R>],
+  replica: R,
+) -> Covered<R>? {
+  latest.first_where(covered => covered.replica == replica)
 }
 
 spec fn entry_of<R: Key + Ordered + Copy + Owned, V: Owned>(
@@ -85,21 +102,34 @@ spec fn is_ascending<R: Key + Ordered + Copy + Owned, V: Owned>(entries: [Entry<
   }
 }
 
+// The number of the write whose value is at this position.
+spec fn Entry.number_at(self, at: Int) -> Int {
+  @counter.held().get(at) else (@counter.last() - @values.size + at + 1)
+}
+
 // The value of the write with this number, if it's current.
-spec fn Entry.value_of(self, counter: Int) -> V? {
-  @values.get(counter - (@counter - @values.size) - 1)
+spec fn Entry.value_of(self, number: Int) -> V? {
+  match @counter {
+    :up_to(last) => @values.get(number - (last - @values.size) - 1)
+    :gapped(gaps) => @values.get(try gaps.held.find_where(held => held == number))
+  }
+}
+
+spec fn Entry.has_replaced(self, number: Int) -> Bool {
+  @counter.includes(number) and @value_of(number) is none
 }
 
 // This has seen what either has seen, and replaced what either has replaced.
 spec fn Entry.is_merge_of(self, a: Entry<R, V>, b: Entry<R, V>) -> Bool {
   @replica == a.replica
-    and @counter == max(a.counter, b.counter)
-    and @counter - @values.size == max(a.counter - a.values.size, b.counter - b.values.size)
-    and every counter in @counter - @values.size + 1..@counter + 1 {
-      identical(
-        @value_of(counter),
-        if counter <= a.counter { a.value_of(counter) } else { b.value_of(counter) },
-      )
+    and @counter.last() == max(a.counter.last(), b.counter.last())
+    and every number: Counter {
+      @counter.includes(number) == (a.counter.includes(number) or b.counter.includes(number))
+        and if a.has_replaced(number) or b.has_replaced(number) {
+          @value_of(number) is none
+        } else {
+          identical(@value_of(number), a.value_of(number) else b.value_of(number))
+        }
     }
 }
 

@@ -13,10 +13,7 @@ proof fn every_value_has_a_dot<R: Key + Ordered + Copy + Owned, V: Owned>(
   claim every entry in register.entries {
     every at, value in entry.values {
       identical(
-        register.value_at(Dot {
-          replica: entry.replica,
-          counter: entry.counter - entry.values.size + at + 1,
-        }),
+        register.value_at(Dot { replica: entry.replica, counter: entry.number_at(at) }),
         some(value),
       )
     }
@@ -96,7 +93,7 @@ internal proof fn one_counter_each<R: Key + Ordered + Copy + Owned, V: Owned>(
   claim register.counter_count() <= writers.size
 
   prove every entry in register.entries { writers.has(entry.replica) } by {
-    prove register.has_seen(Dot { replica: entry.replica, counter: entry.counter })
+    prove register.has_seen(Dot { replica: entry.replica, counter: entry.counter.last() })
   }
 
   pigeonhole(register.entries, entry => entry.replica, writers)
@@ -137,10 +134,10 @@ proof fn has_same_entry<R: Key + Ordered + Copy + Owned, V: Owned>(
   claim identical(entry_of(b.entries, entry.replica), some(entry))
 
   replica = entry.replica
-  prove b.has_seen(Dot { replica, counter: entry.counter })
+  prove b.has_seen(Dot { replica, counter: entry.counter.last() })
   if entry_of(b.entries, replica) is some(other) {
-    prove a.has_seen(Dot { replica, counter: other.counter })
-    prove every counter in 1..entry.counter + 1 {
+    prove a.has_seen(Dot { replica, counter: other.counter.last() })
+    prove every counter in 1..entry.counter.last() + 1 {
       identical(entry.value_of(counter), other.value_of(counter))
     } by {
       prove identical(a.value_at(Dot { replica, counter }), b.value_at(Dot { replica, counter }))
@@ -151,10 +148,13 @@ proof fn has_same_entry<R: Key + Ordered + Copy + Owned, V: Owned>(
 }
 
 proof fn same_values<R: Key + Ordered + Copy + Owned, V: Owned>(a: Entry<R, V>, b: Entry<R, V>) {
-  require a.counter == b.counter
-  require every counter in 1..a.counter + 1 { identical(a.value_of(counter), b.value_of(counter)) }
+  require a.counter.last() == b.counter.last()
+  require every counter in 1..a.counter.last() + 1 {
+    identical(a.value_of(counter), b.value_of(counter))
+  }
+
   claim identical(a.values, b.values)
 
-  prove a.values.size == 0 or b.value_of(a.counter - a.values.size + 1) is not none
-  prove b.values.size == 0 or a.value_of(b.counter - b.values.size + 1) is not none
+  prove a.values.size == 0 or b.value_of(a.number_at(0)) is not none
+  prove b.values.size == 0 or a.value_of(b.number_at(0)) is not none
 }
