@@ -2,7 +2,8 @@
 //
 // Each write is named by a *dot*: the replica that accepted it, and that replica's count of writes
 // so far. A read returns the current values and a context, which covers the dots that it saw. A
-// write hands that context back, and replaces just the values whose dots it covers.
+// write hands that context back, and replaces just the values whose dots it covers. A save is a
+// write that returns the context for its writer's next one.
 
 pub module
 
@@ -145,7 +146,11 @@ pub data Reading<R: Key + Ordered + Copy + Owned, V> { values: List<V>, context:
 pub Reading<R: Key + Ordered + Copy + Owned + Json, V: Json> is Json
 pub Reading<R: Key + Ordered + Copy + Owned + Bytes<For>, V: Bytes<For>> is Bytes
 
-// Why a write was refused.
+// The context for the editor's next save, and how many values besides the saved one are current in
+// this copy of the register.
+pub data Saved<R: Key + Ordered + Copy + Owned> { context: Context<R>, others: Size }
+
+// Why a write or a save was refused.
 pub type WriteError =
   // The context has seen writes by this replica that the register hasn't. Either the register was
   // rolled back, two replicas share an identifier, or the context is from another register.
@@ -230,8 +235,8 @@ fn Register.context(self) -> Context<R> {
 }
 
 // Stores a value, and discards those that the context covers, including any that only arrive later.
-// The context may come from a read at any replica. `replica` identifies the one that holds this
-// copy of the register, and no other copy may be written under that identifier.
+// The context may come from a read or a save at any replica. `replica` identifies the one that
+// holds this copy of the register, and no other copy may be written under that identifier.
 pub fn Register.write(edit self, replica: R, context: Context<R>, take value: V) fails WriteError {
   spec last = (old self).seen_from(replica)
 
@@ -264,6 +269,64 @@ pub fn Register.write(edit self, replica: R, context: Context<R>, take value: V)
   if covered.is_ahead_of(self, replica) { fail :context_ahead }
   @append(replica, value)
   @merge(covered)
+}
+
+// Writes a value just as `write` does, for an editor that will go on to write again without
+// reading. The context that's returned replaces this value, and spares everyone else's.
+pub fn Register.save(edit self, replica: R, context: Context<R>, take value: V) -> Saved<R>
+    fails WriteError {
+  spec last = (old self).seen_from(replica)
+
+  claim if context.is_ahead_of(old self, replica) {
+    fails :context_ahead
+  } else if last == Int.max_value() {
+    fails :counter_exhausted
+  } else {
+    succeeds
+  }
+
+  claim if fails { identical(self, old self) }
+  claim if succeeds {
+    every dot: Dot<R> {
+      if dot.replica == replica and dot.counter == last + 1 {
+        identical(@value_at(dot), some(old value))
+      } else if context.covers(dot) {
+        @has_replaced(dot)
+      } else {
+        identical(@value_at(dot), (old self).value_at(dot))
+          and @has_seen(dot) == (old self).has_seen(dot)
+      }
+    }
+  }
+
+  // The new context covers this write, what the given one covered, and what's known to be replaced.
+  claim if succeeds {
+    every dot: Dot<R> {
+      result.context.covers(dot)
+        == ((dot.replica == replica and dot.counter == last + 1)
+          or context.covers(dot)
+          or (old self).has_replaced(dot))
+    }
+  }
+
+  claim if succeeds { result.others == @value_count() - 1 }
+
+  @write(replica, context, value)
+  Saved {
+    context: @context_after_write(replica),
+    others: @entries.sum(entry => entry.values.size) - 1,
+  }
+}
+
+// Covers the replica's last write, and every write that has been replaced.
+fn Register.context_after_write(self, replica: R) -> Context<R> {
+  Context {
+    latest: @entries.filter_map(entry => {
+      var spared = entry.numbers()
+      if entry.replica == replica { spared.pop() }
+      Covered { replica: entry.replica, counter: try entry.counter.without(spared) }
+    }),
+  }
 }
 
 // A register that has no values, and knows that every write which the context covers is replaced.

@@ -113,6 +113,21 @@ pub fn Tally.without_values(self) -> Tally {
   }
 }
 
+// The same again, but for some that are left out. It's none if that leaves no write.
+pub fn Tally.without(self, take numbers: List<Counter>) -> Tally? {
+  var missing = numbers, last = @last()
+  missing.extend(@missing())
+  missing.sort()
+
+  // A tally ends with a write that it has.
+  while missing.last() == last {
+    missing.pop()
+    last = try Counter.of(last - 1)
+  }
+
+  Tally.of(last, missing, [])
+}
+
 // The writes that either tally has, of which these are held.
 pub fn Tally.union(self, other: Tally, take held: List<Counter>) -> Tally {
   missing = @missing().filter(number => not other.has(number))
