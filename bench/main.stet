@@ -45,6 +45,16 @@ fn two_stale_clients(writes: Int) -> Numbers {
   register
 }
 
+// The editors take turns at one replica, so each one's context leaves out all the others' drafts.
+fn keep_saving(editors: Int, saves: Int) -> Numbers {
+  var register = Numbers.new(), contexts = List.filled(editors, Context<Int>.empty())
+  for turn in 0..saves {
+    contexts[turn % editors] = register.save(0, contexts[turn % editors], turn).context
+  }
+
+  register
+}
+
 // Has a value from each of the replicas first, first + 2, first + 4 and so on.
 fn alternate_replicas(first: Int, count: Int) -> Numbers {
   var register = Numbers.new()
@@ -55,6 +65,8 @@ fn alternate_replicas(first: Int, count: Int) -> Numbers {
 fn main() {
   timed("1M reads, writes and merges on 5 replicas", () => take_turns(5, million))
   timed("1M writes by two clients with stale contexts", () => two_stale_clients(million))
+  timed("1M saves by two editors", () => keep_saving(2, million))
+  timed("10K saves by 1,000 editors", () => keep_saving(1000, 10_000))
   timed("1M writes from one old context", () => from_one_old_context(million))
   timed("the same, and then resolved", () => {
     var register = from_one_old_context(million)

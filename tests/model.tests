@@ -1,5 +1,6 @@
 // Compares the package with a model that's written from the spec's words. The model keeps no dots
 // or counters: it names every write by its value, and remembers whole sets of writes.
+import bytes
 import json
 import mvregister { Context, Register }
 import random
@@ -10,6 +11,7 @@ type Client = Int where 0 <= it < 3
 type Step =
   | look(client: Client, at: Replica)
   | write(client: Client, at: Replica)
+  | save(client: Client, at: Replica)
   | resolve(at: Replica)
   | send(from: Replica)
   // Picks one of the states that were ever sent, so they arrive late, twice and out of order.
@@ -34,13 +36,24 @@ fn Node.merge(edit self, other: Node) {
   @model.seen.add_all(other.model.seen)
 }
 
-// What a client remembers of its last read.
+// What a client remembers of its last read or save.
 data Session { context: Context<Int> = Context.empty(), seen: Set<Write> = Set() }
 
-data World { nodes: List<Node>, sessions: List<Session>, sent: List<Node> = [], writes: Int = 0 }
+data World {
+  nodes: List<Node>,
+  sessions: List<Session>,
+  sent: List<Node> = [],
+  writes: List<Write> = [],
+}
 
 fn World.new() -> World {
   World { nodes: List.filled(4, Node {}), sessions: List.filled(3, Session {}) }
+}
+
+fn World.next_write(edit self, at: Replica) -> Write {
+  value: Write = (at, @writes.size)
+  @writes.push(value)
+  value
 }
 
 fn World.run(edit self, step: Step) {
@@ -51,17 +64,28 @@ fn World.run(edit self, step: Step) {
       @sessions[client] = Session { context: node.register.read().context, seen }
     }
     :write(client, at) => {
-      @writes += 1
-      value: Write = (at, @writes)
+      value = @next_write(at)
       @nodes[at].register.write(at, @sessions[client].context, value)
       @nodes[at].model.received.add(value)
       @nodes[at].model.seen.add_all(@sessions[client].seen)
     }
+    :save(client, at) => {
+      value = @next_write(at)
+      edit node = @nodes[at]
+      session = @sessions[client]
+      saved = node.register.save(at, session.context, value)
+      replaced = copy node.model.seen
+      node.model.received.add(value)
+      node.model.seen.add_all(session.seen)
+      expect saved.others == node.model.current().count(write => write != value)
+
+      seen = Set.of([value]).union(session.seen).union(replaced)
+      @sessions[client] = Session { context: saved.context, seen }
+    }
     :resolve(at) => {
-      @writes += 1
+      value: Write = (at, @writes.size)
       edit node = @nodes[at]
       current = node.model.current()
-      value: Write = (at, @writes)
       var shown = List<List<Write>>()
       is_resolved = node.register.resolve(at, values => {
         shown.push(values)
@@ -73,6 +97,7 @@ fn World.run(edit self, step: Step) {
       if is_resolved {
         node.model.seen.add_all(node.model.received)
         node.model.received.add(value)
+        @writes.push(value)
       }
     }
     :send(from) => @sent.push(@nodes[from])
@@ -83,25 +108,49 @@ fn World.run(edit self, step: Step) {
   }
 }
 
-// All that a register should store: a count for each replica that's known to have written, and the
-// surviving values.
+// All that a register or a context should store, for each replica that it knows to have written:
+// the number of the last write, the surviving values, and if it takes more to tell the writes
+// apart, the numbers of those that it lacks and holds.
 data Stored is json.Json { entries: List<StoredEntry> }
-data StoredEntry { replica: Int, counter: Int, values: List<Write> }
+data StoredEntry { replica: Int, counter: StoredCounter, values: List<Write> }
+data StoredContext is json.Json { latest: List<StoredCovered> }
+data StoredCovered { replica: Int, counter: StoredCounter }
 
-fn Model.stored(self) -> Stored {
-  known = @received.union(@seen).keys()
-  current = @current()
+type StoredCounter = plain(Int) | gapped(StoredGaps)
+StoredCounter is json.Json { tag = :untagged }
+data StoredGaps { last: Int, missing: List<Int> = [], held: List<Int> = [] }
+StoredGaps is json.Json { omits_defaults = true }
+
+fn World.stored(self, known: Set<Write>, current: [Write]) -> Stored {
   var entries = List<StoredEntry>()
   for replica in 0..4 {
-    counter = known.count(write => write.0 == replica)
+    made = @writes.filter(write => write.0 == replica)
+    last = (made.find_last_where(write => known.has(write)) else continue) + 1
     values = current.filter(write => write.0 == replica)
-    if counter > 0 { entries.push(StoredEntry { replica, counter, values }) }
+    var gaps = StoredGaps { last }
+    for at, write in made[..last] {
+      if not known.has(write) { gaps.missing.push(at + 1) }
+      if values.has(write) { gaps.held.push(at + 1) }
+    }
+
+    is_plain = gaps.missing.is_empty() and made[last - values.size..last] == values
+    counter: StoredCounter = if is_plain { :plain(last) } else { :gapped(gaps) }
+    entries.push(StoredEntry { replica, counter, values })
   }
 
   Stored { entries }
 }
 
+fn World.expect_covers(self, context: Context<Int>, writes: Set<Write>) {
+  latest = @stored(writes, []).entries
+    .map(entry => StoredCovered { replica: entry.replica, counter: entry.counter })
+  expect json.encode(context) == json.encode(StoredContext { latest })
+  expect json.decode<Context<Int>>(json.encode(context)) == context
+  expect bytes.try_decode<Context<Int>>(bytes.encode(context)) == context
+}
+
 fn expect_agreement(world: World) {
+  for session in world.sessions { world.expect_covers(session.context, session.seen) }
   for node in world.nodes {
     reading = node.register.read()
     expect reading.values == node.model.current()
@@ -110,7 +159,11 @@ fn expect_agreement(world: World) {
     expect times.values == node.model.current().map(write => write.1)
     expect times.context == reading.context
 
-    expect json.encode(node.register) == json.encode(node.model.stored())
+    known = node.model.received.union(node.model.seen)
+    world.expect_covers(reading.context, known)
+    expect json.encode(node.register) == json.encode(world.stored(known, node.model.current()))
+    expect json.decode<Register<Int, Write>>(json.encode(node.register)) == node.register
+    expect bytes.try_decode<Register<Int, Write>>(bytes.encode(node.register)) == node.register
     expect node.model.current().is_empty() == node.model.received.is_empty()
     for other in world.nodes {
       if node.model.received == other.model.received { expect node.register == other.register }
@@ -124,6 +177,13 @@ fn merged(a: Register<Int, Write>, b: Register<Int, Write>) -> Register<Int, Wri
   both
 }
 
+fn expect_merge_laws(world: World) {
+  [a, b, c, ..] = world.nodes.map(node => node.register) else panic("there are four replicas")
+  expect merged(a, b) == merged(b, a)
+  expect merged(merged(a, b), c) == merged(a, merged(b, c))
+  expect merged(a, a) == a
+}
+
 test "every replica holds the writes it received that no other has seen" (steps: List<Step>) {
   var world = World.new()
   for step in steps {
@@ -135,27 +195,43 @@ test "every replica holds the writes it received that no other has seen" (steps:
 test "merging is commutative, associative and idempotent" (steps: List<Step>) {
   var world = World.new()
   for step in steps { world.run(step) }
-  [a, b, c, ..] = world.nodes.map(node => node.register) else panic("there are four replicas")
-  expect merged(a, b) == merged(b, a)
-  expect merged(merged(a, b), c) == merged(a, merged(b, c))
-  expect merged(a, a) == a
+  expect_merge_laws(world)
 }
 
-// Generated lists are short, and stale contexts and long runs of conflicts take many steps.
+// Generated lists are short, and stale contexts and long runs of conflicts take many steps. This
+// picks one of nine kinds of step, or else a save.
+fn random_step(edit rng: random.Rng, kinds: Int) -> Step {
+  client = rng.below(3)
+  replica = rng.below(4)
+  match rng.below(kinds) {
+    0 | 1 => :look(client, replica)
+    2 | 3 | 4 => :write(client, replica)
+    5 => :send(replica)
+    6 => :deliver(u8(rng.below(256)), replica)
+    7 => :resolve(replica)
+    8 => :sync(rng.below(4), replica)
+    else => :save(client, replica)
+  }
+}
+
 test "the replicas agree with the model through a long history" (seed: u64) {
   var world = World.new(), rng = random.new(seed)
   for _ in 0..200 {
-    client = rng.below(3)
-    replica = rng.below(4)
-    world.run(match rng.below(9) {
-      0 | 1 => :look(client, replica)
-      2 | 3 | 4 => :write(client, replica)
-      5 => :send(replica)
-      6 => :deliver(u8(rng.below(256)), replica)
-      7 => :resolve(replica)
-      else => :sync(rng.below(4), replica)
-    })
-
+    world.run(random_step(edit rng, 9))
     expect_agreement(world)
   }
+
+  // With no saves, there's nothing that the version from before them couldn't read.
+  for node in world.nodes { expect not json.encode(node.register).contains("last") }
+}
+
+test "they also agree with it through a long history of saves" (seed: u64) {
+  var world = World.new(), rng = random.new(seed)
+  kinds = 12 + rng.below(20)
+  for _ in 0..120 {
+    world.run(random_step(edit rng, kinds))
+    expect_agreement(world)
+  }
+
+  expect_merge_laws(world)
 }
