@@ -13,7 +13,7 @@ must only panic explicitly
 
 import bytes { Bytes }
 import json { Json }
-import ./tally { Tally, is_listed }
+import ./tally { Tally, is_listed, is_rising, same_numbers, same_tally }
 
 // A replica's first write is number 1.
 pub type Counter = Int where it >= 1
@@ -44,16 +44,49 @@ pub fn Context.empty() -> Context<R> {
 
 // What a register knows of one replica's writes. `counter` says which it has seen, and which of
 // those `values` belong to, oldest first. The others that it has seen have been replaced.
-type Entry<R: Key + Ordered + Copy + Owned, V: Owned> {
+data Entry<R: Key + Ordered + Copy + Owned, V: Owned> {
   replica: R,
   counter: Tally,
   values: List<V>,
-} where values.size <= counter.last(), "can't have more values than writes"
-  claim @counter is :up_to(_) or @counter.held().size == @values.size, "must number each value"
+} where counter.fits(values.size), "must have a write for each value"
 
-Entry is Equal
-pub Entry<R: Key + Ordered + Copy + Owned + Json, V: Owned + Json> is Json
-pub Entry<R: Key + Ordered + Copy + Owned + Bytes<For>, V: Owned + Bytes<For>> is Bytes
+// Moves the entry out, so that its counter and its values can change together.
+fn Entry.take_out(edit self) -> Entry<R, V> {
+  claim identical(result, old self)
+
+  replace(edit self, Entry { replica: @replica, counter: :up_to(1), values: [] })
+}
+
+// Stores a value as the next write, unless the counter is used up.
+fn Entry.append(edit self, take value: V) fails WriteError {
+  spec last = (old self).counter.last()
+
+  claim if last == Int.max_value() { fails :counter_exhausted } else { succeeds }
+  claim if fails { identical(self, old self) }
+  claim identical(@replica, old @replica)
+  claim if succeeds { @counter.last() == last + 1 }
+  claim if succeeds {
+    every number: Counter {
+      if number == last + 1 {
+        identical(@value_of(number), some(old value))
+      } else {
+        identical(@value_of(number), (old self).value_of(number))
+          and @counter.includes(number) == (old self).counter.includes(number)
+      }
+    }
+  }
+
+  if @counter.last() == Int.max_value() { fail :counter_exhausted }
+  if @counter is :up_to(counter) {
+    @counter = :up_to(counter + 1)
+    @values.push(value)
+  } else {
+    Entry { replica, counter, values } = @take_out()
+    var more = values
+    more.push(value)
+    self = Entry { replica, counter: counter.with_next(), values: more }
+  }
+}
 
 // Keeps the values that neither entry knows to be replaced.
 fn Entry.merge(edit self, take other: Entry<R, V>) {
@@ -62,13 +95,13 @@ fn Entry.merge(edit self, take other: Entry<R, V>) {
   if @counter is :up_to(_) and other.counter is :up_to(_) {
     @merge_without_gaps(other)
   } else {
-    @merge_with_gaps(other)
+    self = merged_with_gaps(@take_out(), other)
   }
 }
 
 // Here each entry's values are its last few writes, so they needn't be looked at one by one.
 fn Entry.merge_without_gaps(edit self, take other: Entry<R, V>) {
-  proved require @counter is :up_to(_), other.counter is :up_to(_)
+  require @counter is :up_to(_), other.counter is :up_to(_)
   claim @is_merge_of(old self, old other)
 
   ours = @counter.last()
@@ -92,29 +125,112 @@ fn Entry.merge_without_gaps(edit self, take other: Entry<R, V>) {
   @values = values
 }
 
+// A value, and the number of its write.
 data Numbered<V: Owned> { number: Counter, value: V }
 
-fn Entry.merge_with_gaps(edit self, take other: Entry<R, V>) {
-  claim @is_merge_of(old self, old other)
+fn merged_with_gaps<R: Key + Ordered + Copy + Owned, V: Owned>(
+  take ours: Entry<R, V>,
+  take theirs: Entry<R, V>,
+) -> Entry<R, V> {
+  claim result.is_merge_of(old ours, old theirs)
 
-  their_numbers = other.numbers()
-  var survivors = numbered(@numbers(), @values.take())
+  spec a = ours
+  spec b = theirs
+  our_numbers = ours.numbers()
+  their_numbers = theirs.numbers()
+  var survivors = numbered(our_numbers, take ours.values)
+  var unseen = numbered(their_numbers, take theirs.values)
+  prove is_listing_of(survivors, a) and is_listing_of(unseen, b)
   survivors.retain(
-    ours => not other.counter.has(ours.number) or is_listed(their_numbers, ours.number)
+    write => not theirs.counter.has(write.number) or is_listed(their_numbers, write.number)
   )
-  var unseen = numbered(their_numbers, other.values.take())
-  unseen.retain(theirs => not @counter.has(theirs.number))
+  unseen.retain(write => not ours.counter.has(write.number))
+  prove is_in_order(survivors) and is_in_order(unseen)
+  prove every write in survivors {
+    identical(a.value_of(write.number), some(write.value)) and not b.has_replaced(write.number)
+  }
+
+  prove every write in unseen {
+    identical(b.value_of(write.number), some(write.value)) and not a.counter.includes(write.number)
+  }
+
+  prove every number: Counter {
+    if a.value_of(number) is not none and not b.has_replaced(number) {
+      any write in survivors { write.number == number }
+    }
+  }
+
+  prove every number: Counter {
+    if b.value_of(number) is not none and not a.counter.includes(number) {
+      any write in unseen { write.number == number }
+    }
+  }
 
   // A write that was missing goes between the others.
-  survivors.append(unseen)
-  survivors.sort_with((a, b) => a.number < b.number)
+  writes = interleaved(survivors, unseen)
+  counter = ours.counter.union(theirs.counter, writes.map(write => write.number))
+  Entry.of(ours.replica, counter, writes)
+}
 
-  @counter = @counter.union(other.counter, survivors.map(survivor => survivor.number))
-  for survivor in take survivors { @values.push(survivor.value) }
+fn interleaved<V: Owned>(
+  take some_writes: List<Numbered<V>>,
+  take others: List<Numbered<V>>,
+) -> List<Numbered<V>> {
+  proved require is_in_order(some_writes), is_in_order(others)
+  proved require every a in some_writes {
+    every b in others { a.number != b.number }
+  }
+
+  claim is_in_order(result)
+  claim is_permutation(result, old some_writes + old others)
+
+  some_writes.append(others)
+  some_writes.sort_with((a, b) => a.number < b.number)
+  some_writes
+}
+
+// The counter has to hold just these writes.
+fn Entry.of(take replica: R, take counter: Tally, take writes: List<Numbered<V>>) -> Entry<R, V> {
+  require counter.fits(writes.size)
+  proved require is_in_order(writes), counter.holds(writes.map(write => write.number))
+  claim identical(result.replica, old replica) and identical(result.counter, old counter)
+  claim is_listing_of(old writes, result)
+
+  var values = List<V>()
+  for done, write in take writes {
+    invariant values.size == done
+    invariant every at, value in values { identical(value, (old writes)[at].value) }
+
+    values.push(write.value)
+  }
+
+  Entry { replica, counter, values }
+}
+
+// The writes that have been replaced, and perhaps the last one as well. It's none if there are
+// none.
+fn Entry.replaced(self, and_last: Bool) -> Tally? {
+  claim if result is some(counter) { counter.held().is_empty() }
+  claim every number: Counter {
+    (result is some(counter) and counter.includes(number))
+      == (@has_replaced(number) or (and_last and number == @counter.last()))
+  }
+
+  var spared = @numbers()
+  if and_last and spared.last() == @counter.last() { spared.pop() }
+  @counter.without(spared)
 }
 
 // The number of each value's write.
 fn Entry.numbers(self) -> List<Counter> {
+  claim result.size == @values.size
+  claim is_rising(result) and @counter.holds(result)
+  claim every at, number in result {
+    @counter.includes(number) and identical(@value_of(number), some(@values[at]))
+  }
+
+  claim every number: Counter { result.has(number) == (@value_of(number) is not none) }
+
   match @counter {
     :up_to(last) => List.filled_by(@values.size, at => last - @values.size + at + 1)
     :gapped(gaps) => copy gaps.held
@@ -122,6 +238,12 @@ fn Entry.numbers(self) -> List<Counter> {
 }
 
 fn numbered<V: Owned>(numbers: [Counter], take values: List<V>) -> List<Numbered<V>> {
+  require numbers.size == values.size
+  claim result.size == numbers.size
+  claim every at, pair in result {
+    pair.number == numbers[at] and identical(pair.value, (old values)[at])
+  }
+
   var pairs = List<Numbered<V>>()
   for at, value in take values { pairs.push(Numbered { number: numbers[at], value }) }
   pairs
@@ -148,7 +270,7 @@ pub Reading<R: Key + Ordered + Copy + Owned + Bytes<For>, V: Bytes<For>> is Byte
 
 // The context for the editor's next save, and how many values besides the saved one are current in
 // this copy of the register.
-pub data Saved<R: Key + Ordered + Copy + Owned> { context: Context<R>, others: Size }
+pub data Saved<R: Key + Ordered + Copy + Owned> { context: Context<R>, others: Int }
 
 // Why a write or a save was refused.
 pub type WriteError =
@@ -215,7 +337,10 @@ pub fn Register.read_as<R, V, U>(self, view: fn(V) -> U) -> Reading<R, U> {
 
   claim identical(result.values, @current_values().map(view))
 
-  proof views_follow_values(@entries, view)
+  proof {
+    views_follow_values(@entries, view)
+    dots_name_the_values(self)
+  }
 
   Reading { values: @entries.flat_map(entry => entry.values.map(view)), context: @context() }
 }
@@ -312,21 +437,48 @@ pub fn Register.save(edit self, replica: R, context: Context<R>, take value: V) 
   claim if succeeds { result.others == @value_count() - 1 }
 
   @write(replica, context, value)
-  Saved {
-    context: @context_after_write(replica),
-    others: @entries.sum(entry => entry.values.size) - 1,
-  }
+  Saved { context: @context_after_write(replica), others: @count_values() - 1 }
 }
 
 // Covers the replica's last write, and every write that has been replaced.
 fn Register.context_after_write(self, replica: R) -> Context<R> {
-  Context {
-    latest: @entries.filter_map(entry => {
-      var spared = entry.numbers()
-      if entry.replica == replica { spared.pop() }
-      Covered { replica: entry.replica, counter: try entry.counter.without(spared) }
-    }),
+  claim every dot: Dot<R> {
+    result.covers(dot)
+      == (@has_replaced(dot) or (dot.replica == replica and dot.counter == @seen_from(replica)))
   }
+
+  var latest = List<Covered<R>>()
+  for done, entry in @entries {
+    invariant every i in 1..latest.size { latest[i - 1].replica < latest[i].replica }
+    invariant every covered in latest {
+      every i in done..@entries.size { covered.replica < @entries[i].replica }
+    }
+
+    invariant every dot: Dot<R> {
+      (covered_of(latest, dot.replica) is some(covered) and covered.counter.includes(dot.counter))
+        == (entry_of(@entries[..done], dot.replica) is some(passed)
+          and (passed.has_replaced(dot.counter)
+            or (dot.replica == replica and dot.counter == passed.counter.last())))
+    }
+
+    if entry.replaced(and_last: entry.replica == replica) is some(counter) {
+      latest.push(Covered { replica: entry.replica, counter })
+    }
+  }
+
+  Context { latest }
+}
+
+// This lists the values, since a sum of sizes can't be proved to fit and a list's size always does.
+fn Register.count_values(self) -> Size {
+  claim result == @value_count()
+
+  proof {
+    views_follow_values(@entries, _ => true)
+    dots_name_the_values(self)
+  }
+
+  @entries.flat_map(entry => entry.values.map(_ => true)).size
 }
 
 // A register that has no values, and knows that every write which the context covers is replaced.
@@ -352,7 +504,14 @@ fn Register.is_ahead_of(self, other: Register<R, V>, replica: R) -> Bool {
   }
 
   ours = position_of(@entries, replica) else return false
+  prove @has_seen(Dot { replica, counter: @entries[ours].counter.last() })
   theirs = position_of(other.entries, replica) else return true
+  prove every counter: Counter {
+    @has_seen(Dot { replica, counter }) == @entries[ours].counter.includes(counter)
+      and other.has_seen(Dot { replica, counter })
+        == other.entries[theirs].counter.includes(counter)
+  }
+
   not @entries[ours].counter.is_within(other.entries[theirs].counter)
 }
 
@@ -427,8 +586,7 @@ fn Register.append(edit self, replica: R, take value: V) fails WriteError {
 
   at = @entries.partition_point(entry => entry.replica < replica)
   if at < @entries.size and @entries[at].replica == replica {
-    if not @entries[at].counter.add_next() { fail :counter_exhausted }
-    @entries[at].values.push(value)
+    @entries[at].append(value)
   } else {
     @entries.insert(at, Entry { replica, counter: :up_to(1), values: [value] })
   }

@@ -1,7 +1,9 @@
 // Laws about several calls. This file is only here for its proofs, and users can't import it.
 import bytes
 import json
-import ./mvregister { Context, Dot, Reading, Register, dots_decide_equality, dots_name_the_values }
+import ./mvregister {
+  Context, Dot, Reading, Register, WriteError, dots_decide_equality, dots_name_the_values,
+}
 import ./network { Network, states_are_consistent }
 
 pub type Note = Register<Text, Text>
@@ -133,6 +135,24 @@ pub fn write_twice_from_one_context(
   note.read().values
 }
 
+// A save is refused just when a write is, and does the same to the register.
+pub fn save_beside_write(
+  edit saved: Note,
+  edit written: Note,
+  replica: Text,
+  context: Context<Text>,
+  value: Text,
+) -> (WriteError?, WriteError?) {
+  proved require saved == written
+  claim result.0 == result.1 and saved == written
+
+  var save_refusal: WriteError? = none, write_refusal: WriteError? = none
+  _ = saved.save(replica, context, value) catch refusal { save_refusal = refusal }
+  written.write(replica, context, value) catch refusal { write_refusal = refusal }
+  proof dots_decide_equality(saved, written)
+  (save_refusal, write_refusal)
+}
+
 pub type Change = write(replica: Text, context: Context<Text>, value: Text) | merge(Note)
 
 // Whether a change comes from a write that had seen this dot.
@@ -204,18 +224,20 @@ pub fn read_copies(note: Note) -> Reading<Text, Text> {
   note.read_as(value => copy value)
 }
 
-// Saving or sending a register changes nothing, and nor does a context's trip to a client and back.
+// Storing or sending a register changes nothing, and nor does a context's trip to a client and
+// back. The prover can't follow a tally's bytes, which are written by hand, so those are left to
+// tests.
 pub fn register_reads_back(note: Note) {
   claim json.try_decode<Note>(json.encode(note)) == note
-  claim bytes.try_decode<Note>(bytes.encode(note)) == note
+  tested claim bytes.try_decode<Note>(bytes.encode(note)) == note
 }
 
 pub fn context_reads_back(context: Context<Text>) {
   claim json.try_decode<Context<Text>>(json.encode(context)) == context
-  claim bytes.try_decode<Context<Text>>(bytes.encode(context)) == context
+  tested claim bytes.try_decode<Context<Text>>(bytes.encode(context)) == context
 }
 
 pub fn reading_reads_back(reading: Reading<Text, Text>) {
   claim json.try_decode<Reading<Text, Text>>(json.encode(reading)) == reading
-  claim bytes.try_decode<Reading<Text, Text>>(bytes.encode(reading)) == reading
+  tested claim bytes.try_decode<Reading<Text, Text>>(bytes.encode(reading)) == reading
 }

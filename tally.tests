@@ -32,10 +32,8 @@ test "a tally reads back, and none of its bytes can be cut off" {
 }
 
 // This has the fields of Gaps, but none of its rules.
-data LooseGaps is Json { last: Int, missing: List<Int>, held: List<Int> }
-
-// Without the Box, the list would be written as a table, which a tally never is.
-data LooseHolder is Bytes { tally: List<Box<LooseGaps>> }
+data LooseGaps is Json, Bytes { last: Int, missing: List<Int>, held: List<Int> }
+data LooseHolder is Bytes { tally: List<u8> }
 
 fn LooseGaps.is_sound(self) -> Bool {
   listed = @missing + @held
@@ -58,14 +56,15 @@ test "gaps are read exactly if they keep their rules" {
   for missing in lists {
     for held in lists {
       gaps = LooseGaps { last, missing, held }
-      encoded = bytes.encode(LooseHolder { tally: [Box.of(gaps)] })
+      encoded = bytes.encode(LooseHolder { tally: bytes.encode(gaps) })
       expect (bytes.try_decode<Holder>(encoded) is not none) == gaps.is_sound()
       expect (json.try_decode<Tally>(json.encode(gaps)) is not none) == gaps.is_sound()
     }
   }
 }
 
-test "a list of no gaps, or of several, isn't a tally" {
-  tally = List.filled(each(0, 2), Box.of(LooseGaps { last: 2, missing: [1], held: [] }))
+test "bytes that aren't just one record of gaps aren't a tally" {
+  gaps = bytes.encode(LooseGaps { last: 2, missing: [1], held: [] })
+  tally: List<u8> = each([], [1], gaps + gaps)
   expect bytes.try_decode<Holder>(bytes.encode(LooseHolder { tally })) is none
 }

@@ -29,6 +29,8 @@ pub spec fn Register.has_seen(self, dot: Dot<R>) -> Bool {
 
 // A write's value, if it's one of the current ones.
 pub spec fn Register.value_at(self, dot: Dot<R>) -> V? {
+  claim if result is not none { @has_seen(dot) }
+
   entry = entry_of(@entries, dot.replica) else return none
   entry.value_of(dot.counter)
 }
@@ -109,10 +111,31 @@ spec fn Entry.number_at(self, at: Int) -> Int {
 
 // The value of the write with this number, if it's current.
 spec fn Entry.value_of(self, number: Int) -> V? {
+  claim if result is not none { number >= 1 and @counter.includes(number) }
+
   match @counter {
     :up_to(last) => @values.get(number - (last - @values.size) - 1)
     :gapped(gaps) => @values.get(try gaps.held.find_where(held => held == number))
   }
+}
+
+spec fn is_in_order<V: Owned>(writes: [Numbered<V>]) -> Bool {
+  every j in 0..writes.size {
+    every i in 0..j { writes[i].number < writes[j].number }
+  }
+}
+
+// These are the entry's values, each with its number.
+spec fn is_listing_of<R: Key + Ordered + Copy + Owned, V: Owned>(
+  writes: [Numbered<V>],
+  entry: Entry<R, V>,
+) -> Bool {
+  (every write in writes { identical(entry.value_of(write.number), some(write.value)) })
+    and every number: Counter {
+      if entry.value_of(number) is not none {
+        any write in writes { write.number == number }
+      }
+    }
 }
 
 spec fn Entry.has_replaced(self, number: Int) -> Bool {

@@ -137,24 +137,28 @@ proof fn has_same_entry<R: Key + Ordered + Copy + Owned, V: Owned>(
   prove b.has_seen(Dot { replica, counter: entry.counter.last() })
   if entry_of(b.entries, replica) is some(other) {
     prove a.has_seen(Dot { replica, counter: other.counter.last() })
-    prove every counter in 1..entry.counter.last() + 1 {
-      identical(entry.value_of(counter), other.value_of(counter))
+    prove every counter: Counter {
+      entry.counter.includes(counter) == other.counter.includes(counter)
+        and identical(entry.value_of(counter), other.value_of(counter))
     } by {
+      prove a.has_seen(Dot { replica, counter }) == b.has_seen(Dot { replica, counter })
       prove identical(a.value_at(Dot { replica, counter }), b.value_at(Dot { replica, counter }))
     }
 
-    same_values(entry, other)
+    same_writes(entry, other)
   }
 }
 
-proof fn same_values<R: Key + Ordered + Copy + Owned, V: Owned>(a: Entry<R, V>, b: Entry<R, V>) {
-  require a.counter.last() == b.counter.last()
-  require every counter in 1..a.counter.last() + 1 {
-    identical(a.value_of(counter), b.value_of(counter))
+proof fn same_writes<R: Key + Ordered + Copy + Owned, V: Owned>(a: Entry<R, V>, b: Entry<R, V>) {
+  require every number: Counter {
+    a.counter.includes(number) == b.counter.includes(number)
+      and identical(a.value_of(number), b.value_of(number))
   }
 
-  claim identical(a.values, b.values)
+  claim identical(a.counter, b.counter) and identical(a.values, b.values)
 
-  prove a.values.size == 0 or b.value_of(a.number_at(0)) is not none
-  prove b.values.size == 0 or a.value_of(b.number_at(0)) is not none
+  spec ours = a.numbers()
+  spec theirs = b.numbers()
+  same_numbers(ours, theirs)
+  same_tally(a.counter, b.counter, ours)
 }

@@ -36,7 +36,8 @@ fn settle<R: Key + Ordered + Copy + Owned, V: Owned + Copy>(a: R, b: R, value: V
   theirs.write(b, Context.empty(), copy value)
   ours.merge(theirs)
   ours.resolve(a, values => copy (values.first() else fail Undecided {}))
-  ours.write(a, ours.read().context, copy value)
+  saved = ours.save(a, ours.read().context, copy value)
+  ours.write(a, saved.context, copy value)
   ours
 }
 
@@ -48,10 +49,12 @@ fn main() {
   var tickets = Register<Int, Ticket>.new(), others = Register<Int, Ticket>.new()
   others.write(1, Context.empty(), Ticket { seat: 12 })
   tickets.merge(others)
+  mine = tickets.save(1, Context.empty(), Ticket { seat: 14 })
   seats = tickets.read_as(ticket => ticket.seat)
 
   checks = [
-    texts.read().values == ["tea"] and floats.read().values == [1.5] and seats.values == [12],
+    texts.read().values == ["tea"] and floats.read().values == [1.5] and seats.values == [12, 14],
+    mine.others == 1 and bytes.try_decode<Context<Int>>(bytes.encode(mine.context)) == mine.context,
     json.try_decode<Register<uuid.Uuid, Doc?>>(json.encode(docs)) == docs,
     bytes.try_decode<Register<uuid.Uuid, Doc?>>(bytes.encode(docs)) == docs,
     json.try_decode<Reading<Int, Int>>(json.encode(seats)) == seats,
