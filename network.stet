@@ -1,8 +1,9 @@
 // Laws about whole histories. This file is only here for its proofs, and users can't import it.
 //
 // A Network is any number of replicas that are used as the spec asks: each has its own identifier,
-// none is ever rolled back, and each context comes from a read. Its methods are the steps of a
-// history, and call the real register. So the type's claims hold after any steps, in any order.
+// none is ever rolled back, and each context comes from a read or a save. Its methods are the steps
+// of a history, and call the real register. So the type's claims hold after any steps, in any
+// order.
 part proofs/network
 
 import ./mvregister {
@@ -16,16 +17,31 @@ pub data Write { value: Text, context: Context<Text> }
 
 type Writes = SpecMap<Dot<Text>, Write>
 
+// What an editor holds between its saves.
+data Editor {
+  context: Context<Text>,
+  // The context of the read that it began with, and the writes that it has saved since.
+  opened: Context<Text>,
+  drafts: ProofOnly<SpecSet<Dot<Text>>>,
+}
+
 pub type Network {
   // Each replica's register, by its identifier. One that's absent has yet to take a step.
   replicas: Map<Text, Note>,
   // States that replicas have been in. Each may be merged or read later, any number of times.
   snapshots: List<Note>,
+  // States that editors have been in. Each may save from here, any number of times.
+  editors: List<Editor>,
   // Every write that any replica has accepted.
   writes: ProofOnly<Writes>,
 }
   claim every _, note in @replicas { follows_from(note, @writes) }
   claim every note in @snapshots { follows_from(note, @writes) }
+  claim every editor in @editors { is_honest(editor.context, @writes) }
+
+  // An editor's context covers all that it has read or saved. Whatever else it covers had already
+  // been replaced by some write.
+  claim every editor in @editors { covers_its_own(editor, @writes) }
 
   // A replica knows of all its own writes.
   claim every dot, _ in @writes {
@@ -47,13 +63,42 @@ spec fn follows_from(note: Note, writes: Writes) -> Bool {
     }
 }
 
+// The context covers only real writes, and with each one, all that it had seen.
+spec fn is_honest(context: Context<Text>, writes: Writes) -> Bool {
+  (every seen: Dot<Text> {
+    if context.covers(seen) { writes.has(seen) }
+  })
+    and every seen: Dot<Text> {
+      every earlier: Dot<Text> {
+        if context.covers(seen) and had_seen(writes, seen, earlier) { context.covers(earlier) }
+      }
+    }
+}
+
+spec fn covers_its_own(editor: Editor, writes: Writes) -> Bool {
+  every dot: Dot<Text> {
+    if editor.opened.covers(dot) or editor.drafts.has(dot) {
+      editor.context.covers(dot)
+    } else if editor.context.covers(dot) {
+      any later: Dot<Text> { had_seen(writes, later, dot) }
+    } else {
+      true
+    }
+  }
+}
+
 // Whether the client who made the later write had seen the earlier one.
 spec fn had_seen(writes: Writes, later: Dot<Text>, earlier: Dot<Text>) -> Bool {
   writes.get(later) is some(write) and write.context.covers(earlier)
 }
 
 pub fn Network.new() -> Network {
-  Network { replicas: Map(), snapshots: [], writes: proof_only(SpecMap<Dot<Text>, Write>()) }
+  Network {
+    replicas: Map(),
+    snapshots: [],
+    editors: [],
+    writes: proof_only(SpecMap<Dot<Text>, Write>()),
+  }
 }
 
 // Whether some replica holds this register, or held it at a snapshot.
@@ -120,6 +165,75 @@ pub fn Network.write(edit self, replica: Text, snapshot: Size, value: Text) {
   proof write_keeps_rules(self, before, note, dot, Write { value, context })
   @writes = proof_only(@writes.with_entry(dot, Write { value, context }))
   @replicas[replica] = note
+}
+
+// An editor reads a snapshot. If that's out of range, it begins with the empty context.
+pub fn Network.open(edit self, snapshot: Size) {
+  claim @editors.size == old @editors.size + 1
+  claim @editors.last() is some(editor) and every dot: Dot<Text> {
+    editor.opened.covers(dot) == @shows(snapshot, dot) and not editor.drafts.has(dot)
+  }
+
+  context = if @snapshots.get(snapshot) is some(seen) {
+    seen.read().context
+  } else {
+    Context.empty()
+  }
+
+  @editors.push(Editor { context, opened: context, drafts: proof_only(SpecSet<Dot<Text>>()) })
+}
+
+// An editor saves at any replica. This stands for a plain write with its context too, which does
+// the same to the register.
+pub fn Network.save(edit self, replica: Text, editor: Size, value: Text) {
+  require editor < @editors.size
+
+  spec was = (old @editors)[editor]
+  claim if (old self).writes_by(replica) < Int.max_value() { succeeds }
+  claim if succeeds { @has_added(old self, replica, value) }
+
+  // The editor goes on with one more draft.
+  claim if succeeds {
+    @editors.size == old @editors.size + 1
+      and @editors.last() is some(next)
+      and next.opened == was.opened
+      and every dot: Dot<Text> {
+        next.drafts.has(dot)
+          == (was.drafts.has(dot)
+            or (dot.replica == replica and dot.counter == @writes_by(replica)))
+      }
+  }
+
+  // The save replaces what its editor read, and all of its earlier drafts.
+  claim if succeeds {
+    every dot: Dot<Text> {
+      if was.opened.covers(dot) or was.drafts.has(dot) { @latest_had_seen(replica, dot) }
+    }
+  }
+
+  // It replaces nothing else, unless an earlier write already had.
+  claim if succeeds {
+    every dot: Dot<Text> {
+      if @latest_had_seen(replica, dot) and not was.opened.covers(dot) and not was.drafts.has(dot) {
+        any earlier: Dot<Text> { had_seen(old @writes, earlier, dot) }
+      }
+    }
+  }
+
+  Editor { context, opened, drafts } = @editors[editor]
+  var note = copy @replicas.get(replica) else Note.new()
+  spec before = note
+  saved = note.save(replica, context, value)
+  spec dot = Dot { replica, counter: note.seen_from(replica) }
+  next = Editor { context: saved.context, opened, drafts: proof_only(drafts.with_key(dot)) }
+  proof {
+    write_keeps_rules(self, before, note, dot, Write { value, context })
+    save_keeps_rules(self, before, was, next, dot, Write { value, context })
+  }
+
+  @writes = proof_only(@writes.with_entry(dot, Write { value, context }))
+  @replicas[replica] = note
+  @editors.push(next)
 }
 
 // A replica resolves its conflict, if it has one. That's a write which has seen all that it holds.

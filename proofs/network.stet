@@ -10,20 +10,7 @@ proof fn write_keeps_rules(
   write: Write,
 ) {
   require follows_from(before, network.writes), not network.writes.has(dot)
-
-  // A context that covers a write also covers all that the write had seen.
-  require every seen: Dot<Text> {
-    if write.context.covers(seen) { network.writes.has(seen) }
-  }
-
-  require every seen: Dot<Text> {
-    every earlier: Dot<Text> {
-      if write.context.covers(seen) and had_seen(network.writes, seen, earlier) {
-        write.context.covers(earlier)
-      }
-    }
-  }
-
+  require is_honest(write.context, network.writes)
   require after.value_at(dot) == write.value
   require every other: Dot<Text> {
     other == dot
@@ -39,5 +26,46 @@ proof fn write_keeps_rules(
   claim follows_from(after, writes)
   claim every note: Note {
     if follows_from(note, network.writes) { follows_from(note, writes) }
+  }
+
+  claim every context: Context<Text> {
+    if is_honest(context, network.writes) { is_honest(context, writes) }
+  }
+
+  claim every editor in network.editors { covers_its_own(editor, writes) }
+
+  prove every later: Dot<Text> {
+    every earlier: Dot<Text> {
+      if had_seen(network.writes, later, earlier) { had_seen(writes, later, earlier) }
+    }
+  }
+}
+
+// So does the context that a save returns.
+proof fn save_keeps_rules(
+  network: Network,
+  before: Note,
+  editor: Editor,
+  next: Editor,
+  dot: Dot<Text>,
+  write: Write,
+) {
+  require follows_from(before, network.writes), not network.writes.has(dot)
+  require is_honest(editor.context, network.writes), covers_its_own(editor, network.writes)
+  require identical(write.context, editor.context), identical(next.opened, editor.opened)
+  require every other: Dot<Text> {
+    next.drafts.has(other) == (other == dot or editor.drafts.has(other))
+      and next.context.covers(other)
+        == (other == dot or editor.context.covers(other) or before.has_replaced(other))
+  }
+
+  spec writes = network.writes.with_entry(dot, write)
+  claim is_honest(next.context, writes)
+  claim covers_its_own(next, writes)
+
+  prove every later: Dot<Text> {
+    every earlier: Dot<Text> {
+      if had_seen(network.writes, later, earlier) { had_seen(writes, later, earlier) }
+    }
   }
 }
