@@ -235,3 +235,35 @@ test "they also agree with it through a long history of saves" (seed: u64) {
 
   expect_merge_laws(world)
 }
+
+// The writes that a counter lists one by one.
+fn StoredCounter.listed(self) -> Int {
+  match self {
+    :plain(_) => 0
+    :gapped(gaps) => gaps.missing.size + gaps.held.size
+  }
+}
+
+test "however three editors roam, nothing keeps more than three writes for a replica" (seed: u64) {
+  var world = World.new(), rng = random.new(seed)
+  syncs_in_100 = rng.below(3) * 10
+  for _ in 0..200 {
+    world.run(
+      if rng.below(100) < syncs_in_100 {
+        :sync(rng.below(4), rng.below(4))
+      } else {
+        :save(rng.below(3), rng.below(4))
+      }
+    )
+
+    for node in world.nodes {
+      stored = json.decode<Stored>(json.encode(node.register))
+      expect stored.entries.all(entry => max(entry.counter.listed(), entry.values.size) <= 3)
+    }
+
+    for session in world.sessions {
+      stored = json.decode<StoredContext>(json.encode(session.context))
+      expect stored.latest.all(covered => covered.counter.listed() <= 3)
+    }
+  }
+}
