@@ -38,6 +38,8 @@ register.
   its copy knows to be replaced, and nothing else.
 - A save's count of other values leaves out those that its copy knows of but lacks.
 - Contexts that cover the same writes are equal, whether they came from a read or a save.
+- A register or a context is a little longer while it has a gap. So as editors save, its size can go
+  up and down by that much, but it doesn't go on growing.
 - What the version from before saves stored still loads, and a program that never saves still writes
   the same JSON and bytes.
 - Equal values from separate writes are both kept, and both are shown.

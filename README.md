@@ -29,14 +29,16 @@ fn main() {
 }
 ```
 
-demo/main.stet is a notes app with offline edits. A key-value store would keep a register per key.
+demo/main.stet is a notes app with offline edits, and an editor that keeps saving. A key-value store
+would keep a register per key.
 
 | Call | What it does |
 |-|-|
 | `Register<R, V>.new()` | Makes an empty register. R is any ordered key, such as an Int, a Text or a tuple. V can be any type that owns its data. |
 | `read()` | Returns `values` and `context`. The values are ordered by replica, and then oldest first. |
 | `read_as(view)` | The same, with `view(value)` in place of each value, for those that can't or shouldn't be copied. |
-| `write(replica, context, value)` | Stores a value and discards those that the context covers, even if they only arrive later. The context may be from a read at any replica, or `Context.empty()`. |
+| `write(replica, context, value)` | Stores a value and discards those that the context covers, even if they only arrive later. The context may be from a read or a save at any replica, or `Context.empty()`. |
+| `save(replica, context, value)` | Does just what `write` does. Returns the `context` for that editor's next save, and `others`, the number of other values that are current in this copy. |
 | `merge(other)` | Takes in the writes that another replica's copy has received. |
 | `resolve(replica, combine)` | If there are several values, writes `combine(values)` over them and returns true. Like `read`, it needs values that can be copied. |
 
@@ -45,14 +47,57 @@ V can. A register keeps a counter for each replica that has written to it, and t
 
     {"entries":[{"replica":"a","counter":1,"values":[]},{"replica":"b","counter":2,"values":["coffee","cocoa"]}]}
 
+## An editor that keeps saving
+An editor that saves while someone types should use `save`, and give each one the context from its
+last. That replaces its own drafts, and spares the edits that its user hasn't seen.
+
+```stet
+import local/mvregister { Context, Register }
+
+fn main() {
+  var laptop = Register<Text, Text>.new(), phone = Register<Text, Text>.new()
+  var context = laptop.read().context
+
+  // Someone else's edit arrives while the editor is open.
+  phone.write("phone", Context.empty(), "milk")
+  laptop.merge(phone)
+
+  for draft in ["t", "te", "tea"] {
+    saved = laptop.save("laptop", context, draft)
+    context = saved.context
+    Console.print("{saved.others} other")  // 1 other
+  }
+
+  Console.print(laptop.read().values.join(", "))  // tea, milk
+}
+```
+
+The new context covers the saved value, all that the given context covered, and every write that
+this copy knows to be replaced. It covers nothing else, even if someone else's value went through
+the same replica. Like any context, it can go to a write or a save at any replica. So:
+- **A replica may learn of a write while it lacks an earlier one from the same replica.** The
+  earlier one is shown when it arrives, unless it has been replaced. Until then no read, resolve or
+  save there covers it, and `others` doesn't count it.
+- **A replica may drop a value that it's told was replaced before the replacement reaches it.**
+
+Where there's such a gap, a counter lists the writes that are `missing`, and the number of each
+value that's `held`. The writes that were replaced take no room, however many saves there have been:
+
+    {"entries":[{"replica":"a","counter":{"last":5,"missing":[2],"held":[4]},"values":["tea"]}]}
+
 ## What you have to do
-- **Give each replica its own identifier, and never write from a rolled-back state.** Save a write
+- **Upgrade every replica before any editor saves.** The version from before `save` rejects a
+  register or a context that has gaps. All that it stored still loads, and until someone saves, both
+  versions write the same JSON and bytes. If your project has recorded these types in saved/,
+  `stet check` asks you to confirm that once. Give `stet accept` the words that it prints, for
+  `Entry:same`, `Dot=Covered` and `Covered:same`.
+- **Give each replica its own identifier, and never write from a rolled-back state.** Store a write
   before you let anyone read or merge it. A replica that loses its data or is restored from a backup
   needs a new identifier. `write` fails with `:context_ahead` if the context has seen writes by this
   replica that its register hasn't, but it can't detect every rollback. After one that it misses,
   replicas can disagree however often they merge, and a value can be lost without warning.
-- **Write with the context of the values that your user saw.** To write again, read again, and show
-  what comes back. Reusing the old context keeps both writes.
+- **Write with the context of the values that your user saw.** To write again, use `save`, or read
+  again and show what comes back. Using a context twice keeps both values.
 - **Use a context only with the key that it was read from.** Contexts and merged registers are
   trusted, so sign a context that passes through a client you don't trust. A forged one can discard
   unseen values, or use up a replica's counter, so that its writes fail with `:counter_exhausted`.
@@ -65,12 +110,15 @@ V can. A register keeps a counter for each replica that has written to it, and t
   the register itself, that's a rollback.
 
 ## What's proved
-The claims are in mvregister.stet, proved.stet and network.stet, in the words of terms.stet.
+The claims are in mvregister.stet, tally.stet, proved.stet and network.stet, in the words of
+terms.stet.
 
 **Of each call,** whatever the registers and contexts:
 - A write stores its value, discards every value that its context covers, and keeps all the others.
   Two writes from one old context both survive, even through one replica.
 - A write is refused only for the two reasons above, and then changes nothing.
+- A save is refused just when a write is, and leaves the same register. Its context covers exactly
+  the writes listed above, and `others` is the number of the register's other values.
 - `read` returns one value for each surviving write and no others, by replica and then oldest first.
   Its context covers exactly the writes that the register has seen. `read_as` returns the view of
   each of those values, in the same order, with the same context.
@@ -83,16 +131,19 @@ The claims are in mvregister.stet, proved.stet and network.stet, in the words of
   states in any order or repetition are equal, provided that no two different values were given the
   same replica and number.
 - A register or a context lists each replica once, and no index or counter goes out of range.
-- A register, a context or a reading that's written as JSON or bytes reads back as it was.
+- A register, a context or a reading that's written as JSON reads back as it was.
 
 **Of whole histories,** in which each replica has its own identifier and is never rolled back, and
-each context is empty or comes from a read. There may be any number of replicas and clients, who
-read, write, resolve and merge, with messages that are lost, late, repeated or reordered:
+each context is empty or comes from a read or a save. There may be any number of replicas and
+clients, who read, write, save, resolve and merge, with messages that are lost, late, repeated or
+reordered. A save counts as a write, and a write has *seen* those that its context covers.
 - No two values are given the same replica and number, so those laws of merging always apply.
 - Replicas that know of the same writes are equal. A replica knows of a write once that has arrived,
   or a later write that had seen it has.
 - A replica holds a write's value exactly if it knows of that write, and of no later one that had
   seen it.
+- A save replaces what its editor read and all its earlier drafts, through whichever replicas. It
+  replaces nothing else, unless an earlier write already had.
 - A write is never refused with `:context_ahead`.
 - A register has at most one counter for each replica that has accepted a write, and so does the
   context of a read. It has no values but the surviving ones.
@@ -101,26 +152,36 @@ read, write, resolve and merge, with messages that are lost, late, repeated or r
 - They're checked for registers whose identifiers and values are Text, and for the few `combine` and
   `view` functions in this project. The code is the same for others.
 - They're about calls that return, so they assume that memory doesn't run out.
-- They count counters and values, and not bytes.
+- They count counters and values, and not bytes or the gaps in a counter.
 - Nothing here can show that your replicas keep to "What you have to do".
 
 ## What's only tested
 - That a conflict gives its memory back, whether it's settled at once or a little at a time. The
   room that's kept for a replica's values stays under four times their number, plus 16.
-- That a register's JSON holds nothing but its counters and surviving values.
+- That a register, a context or a reading reads back from bytes, and that a program which never saves
+  reads and writes the same JSON and bytes as before. A counter's bytes are written by hand to keep
+  them so, and the prover can't follow that, here or in a claim of yours.
+- That the JSON of a register or a context holds nothing but its counters, the surviving values, and
+  a number for each write that's current as far as it knows. That saving doesn't make it grow is
+  tested with three editors who roam over four replicas, and with two who save a million times.
 - That other types behave as Text does. Histories of four replicas and three clients, with Int
   identifiers, are compared after each step with a model that remembers every write. There's also a
   test of values that can't be copied, and one that a float is refused as an identifier.
 - That `resolve` calls `combine` just once, and only if there's a conflict.
 - That a program which adds this package can be released, even under `must not panic`. A script
-  releases the example above, and a program that makes every call.
+  releases the examples above, and a program that makes every call.
 
 ## What's checked at run time
 Decoding checks that replicas are in order, and that counters are positive and cover their values.
+Gaps have to be in order and in range, number each value, and be there only if they're needed.
 
 ## Speed
 A read, a write or a merge takes about n log n steps for n replicas, plus the time to copy or move
 the surviving values. In bench/main.stet, a read, a write and a merge on five replicas together take
-about 0.35 µs. A million conflicting writes take 35 ms, and building, merging, decoding and
+about 0.3 µs. A million conflicting writes take 35 ms, and building, merging, decoding and
 resolving a register with a million replicas takes half a second. Each merge that brings a new
 replica goes through all the others, so merging in 10,000 one at a time takes as long.
+
+A save takes about m log m steps more for the m values that are current as far as its copy knows,
+and so does a write or a merge where there are gaps. A million saves by two editors take 0.15 s, and
+with a thousand editors whose drafts all conflict, a save takes 6 µs.

@@ -374,6 +374,7 @@ pub fn Register.write(edit self, replica: R, context: Context<R>, take value: V)
   }
 
   claim if fails { identical(self, old self) }
+  claim if succeeds { @seen_from(replica) == last + 1 }
 
   // The value is stored under the replica's next dot, and other values survive unless they're
   // covered.

@@ -1,5 +1,6 @@
-// A notes app on two devices, which edit a shopping list while they're offline. Each device keeps
-// one register for the note, and a key-value store would keep one for each key.
+// A notes app on two devices, which edit a shopping list while they're offline, and then save as
+// someone types. Each device keeps one register for the note, and a key-value store would keep one
+// for each key.
 import json
 import mvregister { Context, Register }
 
@@ -24,8 +25,8 @@ fn main() {
   laptop.write("laptop", Context.empty(), ["bread"])
   send(laptop, edit phone)
 
-  // An editor keeps the context from when it opened the note, and hands it back when it saves. A
-  // context that was read just before saving could cover edits that the user never saw.
+  // An editor keeps the context from when it opened the note, and hands it back when it writes. A
+  // context that was read just before writing could cover edits that the user never saw.
   on_laptop = laptop.read()
   on_phone = phone.read()
   laptop.write("laptop", on_laptop.context, ["bread", "eggs"])
@@ -41,4 +42,18 @@ fn main() {
 
   send(stale, edit laptop)
   show("An old message arrives again, and changes nothing:", laptop)
+
+  // This editor stays open, and gives each save the context from its last. So it replaces its own
+  // drafts, and not the edit that arrives in the background.
+  var context = laptop.read().context
+  phone.write("phone", phone.read().context, ["bread", "milk"])
+  for typed in ["t", "te", "tea"] {
+    saved = laptop.save("laptop", context, ["bread", "eggs", "milk", typed])
+    context = saved.context
+    notice = if saved.others > 0 { " Someone else has edited this." } else { "" }
+    Console.print("The laptop saves \"{typed}\".{notice}")
+    send(phone, edit laptop)
+  }
+
+  show("It has its last draft, and the phone's edit:", laptop)
 }

@@ -1,6 +1,6 @@
 import system { FakeLog, FakeStdout }
 
-test "the offline edits conflict until the laptop combines them" {
+test "the offline edits conflict until they're combined, and saves spare a new one" {
   var stdout = FakeStdout.new()
   code = with Console = edit stdout, Log = FakeLog.new() { main() }
   expect code == 0
@@ -12,5 +12,11 @@ test "the offline edits conflict until the laptop combines them" {
     "  bread, eggs, milk",
     "An old message arrives again, and changes nothing:",
     "  bread, eggs, milk",
+    `The laptop saves "t".`,
+    `The laptop saves "te". Someone else has edited this.`,
+    `The laptop saves "tea". Someone else has edited this.`,
+    "It has its last draft, and the phone's edit:",
+    "  bread, eggs, milk, tea",
+    "  bread, milk",
   ]
 }

@@ -11,11 +11,22 @@ stet new app tool empty > /dev/null
 cd app
 stet add "$package" local/mvregister
 
-# First, the example in README.md.
-sed -n '/^```stet$/,/^```$/{/^```/!p;}' "$package/README.md" > src/main.stet
-stet release
+# First, the examples in README.md.
+release_example() {
+  awk -v wanted="$1" '/^```/ { inside = $0 == "```stet" && ++count == wanted; next } inside' \
+    "$package/README.md" > src/main.stet
+  stet release
+}
+
+release_example 1
 test "$(out/main)" = "coffee, cocoa
 coffee or cocoa"
+
+release_example 2
+test "$(out/main)" = "1 other
+1 other
+1 other
+tea, milk"
 
 # Then every call and both formats, on several kinds of type, in a program that may never panic.
 cat > src/main.stet <<'END'
