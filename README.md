@@ -89,8 +89,8 @@ value that's `held`. The writes that were replaced take no room, however many sa
 - **Upgrade every replica before any editor saves.** The version from before `save` rejects a
   register or a context that has gaps. All that it stored still loads, and until someone saves, both
   versions write the same JSON and bytes. If your project has recorded these types in saved/,
-  `stet check` asks you to confirm that once. Give `stet accept` the words that it prints, for
-  `Entry:same`, `Dot=Covered` and `Covered:same`.
+  `stet check` asks you to confirm that once. Give one `stet accept` the words that it prints for
+  `Entry:same`, `Dot=Covered` and `Covered:same`, and then `saved:same` too if it asks for that.
 - **Give each replica its own identifier, and never write from a rolled-back state.** Store a write
   before you let anyone read or merge it. A replica that loses its data or is restored from a backup
   needs a new identifier. `write` fails with `:context_ahead` if the context has seen writes by this

@@ -146,6 +146,8 @@ fn merged_with_gaps<R: Key + Ordered + Copy + Owned, V: Owned>(
   )
   unseen.retain(write => not ours.counter.has(write.number))
   prove is_in_order(survivors) and is_in_order(unseen)
+
+  // What's left is just our values that they haven't replaced, and theirs that we haven't seen.
   prove every write in survivors {
     identical(a.value_of(write.number), some(write.value)) and not b.has_replaced(write.number)
   }

@@ -149,7 +149,6 @@ pub fn save_beside_write(
   var save_refusal: WriteError? = none, write_refusal: WriteError? = none
   _ = saved.save(replica, context, value) catch refusal { save_refusal = refusal }
   written.write(replica, context, value) catch refusal { write_refusal = refusal }
-  proof dots_decide_equality(saved, written)
   (save_refusal, write_refusal)
 }
 

@@ -128,8 +128,6 @@ pub fn Tally.is_within(self, other: Tally) -> Bool {
     if @includes(number) { other.includes(number) }
   }
 
-  prove @includes(@last())
-  prove every number in other.missing() { not other.includes(number) }
   @last() <= other.last() and other.missing().all(number => not @has(number))
 }
 

@@ -68,7 +68,14 @@ proof fn dots_name_values_in<R: Key + Ordered + Copy + Owned, V: Owned>(entries:
     }
   }
 
-  if entries.size > 0 { dots_name_values_in(entries[..entries.size - 1]) }
+  if entries.last() is some(last) {
+    dots_name_values_in(entries[..entries.size - 1])
+
+    // The last entry's dots follow the others, and name its values in order.
+    spec numbers = last.numbers()
+    prove every at, number in numbers { number == last.number_at(at) }
+    prove identical(entry_of(entries, last.replica), some(last))
+  }
 }
 
 proof fn has_one_value<R: Key + Ordered + Copy + Owned, V: Owned>(
@@ -136,13 +143,11 @@ proof fn has_same_entry<R: Key + Ordered + Copy + Owned, V: Owned>(
   replica = entry.replica
   prove b.has_seen(Dot { replica, counter: entry.counter.last() })
   if entry_of(b.entries, replica) is some(other) {
-    prove a.has_seen(Dot { replica, counter: other.counter.last() })
     prove every counter: Counter {
       entry.counter.includes(counter) == other.counter.includes(counter)
         and identical(entry.value_of(counter), other.value_of(counter))
     } by {
       prove a.has_seen(Dot { replica, counter }) == b.has_seen(Dot { replica, counter })
-      prove identical(a.value_at(Dot { replica, counter }), b.value_at(Dot { replica, counter }))
     }
 
     same_writes(entry, other)

@@ -62,10 +62,4 @@ proof fn save_keeps_rules(
   spec writes = network.writes.with_entry(dot, write)
   claim is_honest(next.context, writes)
   claim covers_its_own(next, writes)
-
-  prove every later: Dot<Text> {
-    every earlier: Dot<Text> {
-      if had_seen(network.writes, later, earlier) { had_seen(writes, later, earlier) }
-    }
-  }
 }

@@ -24,10 +24,6 @@ pub proof fn same_tally(a: Tally, b: Tally, held: [Counter]) {
   claim identical(a, b)
 
   prove a.includes(a.last()) and b.includes(b.last())
-  prove a.last() == b.last()
-  prove every number: Counter { a.missing().has(number) == b.missing().has(number) } by {
-    prove a.includes(number) == b.includes(number)
-  }
 
   same_numbers(a.missing(), b.missing())
 }
