@@ -1,10 +1,14 @@
 # Notes
 
 ## Open questions about the spec
-- **Does the version from before saves have to read the bytes of a program that never saves?** The
-  ticket only excuses it from reading what saving produces, so here it does, and replicas can be
-  upgraded one at a time. That takes a hand-written encoding of one field. If all the replicas can
-  be upgraded at once, a derived one would be simpler, and the prover could follow it.
+- **Should a save if changed be skipped for every equal value?** The ticket says so, but on two kinds
+  of input that would break rules below which it doesn't name. There the rules win, and it's stored.
+  - *The context doesn't cover the equal value.* Ann and Bo each type "tea", unseen by the other. If
+    Bo's were skipped they'd share one write, and either one's next save would discard the other's
+    value (rules 1 and 8). So a client that doesn't hand its context back is stored every time.
+  - *The context also covers another write that this copy doesn't know to be replaced.* Ann reads
+    "tea" and "milk" and sends "tea", or she goes back from "coffee" to "tea" at a replica that
+    "coffee" hasn't reached. A skip would leave "milk" or "coffee" current (rules 2 and 9).
 
 ## Rules that must always hold
 1. My value is never discarded unless a later write has seen it, even if someone else writes from
@@ -22,10 +26,16 @@
    or saved myself, unless another write had already replaced it.
 9. If I give each save the context from my last, my earlier drafts are gone wherever my latest
    arrives, and never come back.
+10. When I'm told that nothing was stored, the register is exactly as it was.
+11. If I keep sending one value to one replica by `save_if_changed`, each time with the context from
+    my last, it's stored once at most, until someone replaces it.
+12. Replicas are upgraded one at a time, so the version from before saves reads all that's written
+    by a program that makes no kind of save, and is given nothing that came from one.
 
-A save is a write. Rules 1 to 3, 8 and 9 depend on each replica having its own identifier and never
-writing from a rolled-back state, and on each context coming from a read or a save of the same
-register.
+A save is a write, and a save if changed is a save. If it's skipped, the equal value stands for the
+one that it would have stored. Rules 1 to 3, 8 and 9 depend on each replica having its own
+identifier and never writing from a rolled-back state, and on each context coming from a read or a
+save of the same register.
 
 ## Other rules that a user would notice
 - A write whose context is ahead of its replica is refused. It's ahead if it covers any write by
@@ -37,12 +47,15 @@ register.
 - A save's context covers the saved value, all that the given context covered, and every write that
   its copy knows to be replaced, and nothing else.
 - A save's count of other values leaves out those that its copy knows of but lacks.
+- A save if changed is refused at a replica whose counter is used up, even if it would be skipped.
+- It compares values by `==`. A NaN is equal to nothing, so rule 11 doesn't cover a value with one.
 - Contexts that cover the same writes are equal, whether they came from a read or a save.
 - A register or a context is a little longer while it has a gap. So as editors save, its size can go
   up and down by that much, but it doesn't go on growing.
 - What the version from before saves stored still loads, and a program that never saves still writes
   the same JSON and bytes.
 - Equal values from separate writes are both kept, and both are shown.
-- A write that's sent twice counts as two writes.
+- A write that's sent twice with one context counts as two writes, and so does a save if changed
+  that's stored.
 - A refused write doesn't hand its value back, so one that can't be copied is gone.
 - A float can't identify a replica.
