@@ -209,17 +209,17 @@ fn Entry.of(take replica: R, take counter: Tally, take writes: List<Numbered<V>>
   Entry { replica, counter, values }
 }
 
-// The writes that have been replaced, and perhaps the last one as well. It's none if there are
+// The writes that have been replaced, and perhaps a current one as well. It's none if there are
 // none.
-fn Entry.replaced(self, and_last: Bool) -> Tally? {
+fn Entry.replaced(self, and_also: Int?) -> Tally? {
   claim if result is some(counter) { counter.held().is_empty() }
   claim every number: Counter {
     (result is some(counter) and counter.includes(number))
-      == (@has_replaced(number) or (and_last and number == @counter.last()))
+      == (@has_replaced(number) or (and_also == number and @counter.includes(number)))
   }
 
   var spared = @numbers()
-  if and_last and spared.last() == @counter.last() { spared.pop() }
+  if and_also is some(covered) { spared.retain(number => number != covered) }
   @counter.without(spared)
 }
 
@@ -440,14 +440,23 @@ pub fn Register.save(edit self, replica: R, context: Context<R>, take value: V) 
   claim if succeeds { result.others == @value_count() - 1 }
 
   @write(replica, context, value)
-  Saved { context: @context_after_write(replica), others: @count_values() - 1 }
+  Saved { context: @context_after(replica, @last_write(replica)), others: @count_values() - 1 }
 }
 
-// Covers the replica's last write, and every write that has been replaced.
-fn Register.context_after_write(self, replica: R) -> Context<R> {
+// The number of the replica's last write, or 0 if the register has seen none.
+fn Register.last_write(self, replica: R) -> Int {
+  claim result == @seen_from(replica)
+
+  at = position_of(@entries, replica) else return 0
+  @entries[at].counter.last()
+}
+
+// Covers this write by the replica, and every write that has been replaced.
+fn Register.context_after(self, replica: R, number: Int) -> Context<R> {
   claim every dot: Dot<R> {
     result.covers(dot)
-      == (@has_replaced(dot) or (dot.replica == replica and dot.counter == @seen_from(replica)))
+      == (@has_replaced(dot)
+        or (dot.replica == replica and dot.counter == number and @has_seen(dot)))
   }
 
   var latest = List<Covered<R>>()
@@ -461,10 +470,13 @@ fn Register.context_after_write(self, replica: R) -> Context<R> {
       (covered_of(latest, dot.replica) is some(covered) and covered.counter.includes(dot.counter))
         == (entry_of(@entries[..done], dot.replica) is some(passed)
           and (passed.has_replaced(dot.counter)
-            or (dot.replica == replica and dot.counter == passed.counter.last())))
+            or (dot.replica == replica
+              and dot.counter == number
+              and passed.counter.includes(number))))
     }
 
-    if entry.replaced(and_last: entry.replica == replica) is some(counter) {
+    and_also = if entry.replica == replica { some(number) } else { none }
+    if entry.replaced(and_also) is some(counter) {
       latest.push(Covered { replica: entry.replica, counter })
     }
   }
