@@ -274,6 +274,14 @@ pub Reading<R: Key + Ordered + Copy + Owned + Bytes<For>, V: Bytes<For>> is Byte
 // this copy of the register.
 pub data Saved<R: Key + Ordered + Copy + Owned> { context: Context<R>, others: Int }
 
+// The same from a save that may be skipped. If nothing was stored, the equal value counts as the
+// saved one.
+pub data MaybeSaved<R: Key + Ordered + Copy + Owned> {
+  context: Context<R>,
+  others: Int,
+  is_stored: Bool,
+}
+
 // Why a write or a save was refused.
 pub type WriteError =
   // The context has seen writes by this replica that the register hasn't. Either the register was
@@ -441,6 +449,115 @@ pub fn Register.save(edit self, replica: R, context: Context<R>, take value: V) 
 
   @write(replica, context, value)
   Saved { context: @context_after(replica, @last_write(replica)), others: @count_values() - 1 }
+}
+
+// Saves a value, unless all that it would replace is one equal value which is current in this copy.
+// Then it stores nothing, and answers as if it had just saved that one.
+//
+// Any other equal value is no reason to skip. If the context doesn't cover it, it's someone else's,
+// and each editor's next save would discard the other's value. If the context covers more, a skip
+// would leave a value or a draft that this editor meant to replace.
+pub fn Register.save_if_changed<R, V: Owned + Equal>(
+  edit self,
+  replica: R,
+  context: Context<R>,
+  take value: V,
+) -> MaybeSaved<R> fails WriteError {
+  spec last = (old self).seen_from(replica)
+
+  claim if context.is_ahead_of(old self, replica) {
+    fails :context_ahead
+  } else if last == Int.max_value() {
+    fails :counter_exhausted
+  } else {
+    succeeds
+  }
+
+  claim if succeeds {
+    result.is_stored == not any dot: Dot<R> { (old self).stands_for(dot, context, old value) }
+  }
+
+  claim if fails or not result.is_stored { identical(self, old self) }
+  claim if succeeds and result.is_stored {
+    every dot: Dot<R> {
+      if dot.replica == replica and dot.counter == last + 1 {
+        identical(@value_at(dot), some(old value))
+      } else if context.covers(dot) {
+        @has_replaced(dot)
+      } else {
+        identical(@value_at(dot), (old self).value_at(dot))
+          and @has_seen(dot) == (old self).has_seen(dot)
+      }
+    }
+  }
+
+  // After a skip, the equal value is among those that the given context covered.
+  claim if succeeds {
+    every dot: Dot<R> {
+      result.context.covers(dot)
+        == ((result.is_stored and dot.replica == replica and dot.counter == last + 1)
+          or context.covers(dot)
+          or (old self).has_replaced(dot))
+    }
+  }
+
+  claim if succeeds { result.others == @value_count() - 1 }
+
+  // What `save` refuses is never skipped. A context that's ahead covers a write that isn't here.
+  if @last_write(replica) < Int.max_value() and @context_after_skip(context, value) is some(next) {
+    return MaybeSaved { context: next, others: @count_values() - 1, is_stored: false }
+  }
+
+  saved = @save(replica, context, value)
+  MaybeSaved { context: saved.context, others: saved.others, is_stored: true }
+}
+
+// The context for the editor's next save, or none if this one can't be skipped.
+fn Register.context_after_skip<R, V: Owned + Equal>(
+  self,
+  context: Context<R>,
+  value: V,
+) -> Context<R>? {
+  claim (result is not none) == any dot: Dot<R> { @stands_for(dot, context, value) }
+  claim if result is some(next) {
+    every dot: Dot<R> {
+      next.covers(dot) == (context.covers(dot) or @has_replaced(dot))
+    }
+  }
+
+  covered = Register<R, V>.having_replaced(context)
+  equal = try @find_among(covered, value)
+  next = @context_after(equal.replica, equal.counter)
+  if covered.is_within(Register<R, V>.having_replaced(next)) { next } else { none }
+}
+
+// A current write of an equal value, among those that the other register has seen.
+fn Register.find_among<R, V: Owned + Equal>(self, other: Register<R, V>, value: V) -> Dot<R>? {
+  claim if result is some(dot) {
+    other.has_seen(dot) and @has_equal_at(dot, value)
+  } else {
+    not any dot: Dot<R> { other.has_seen(dot) and @has_equal_at(dot, value) }
+  }
+
+  for entry in @entries {
+    theirs = position_of(other.entries, entry.replica) else continue
+    for at, number in entry.numbers() {
+      if other.entries[theirs].counter.has(number) and entry.values[at] == value {
+        return Dot { replica: entry.replica, counter: number }
+      }
+    }
+  }
+
+  none
+}
+
+// Whether the other register has seen every write that this one has.
+fn Register.is_within(self, other: Register<R, V>) -> Bool {
+  claim result == every dot: Dot<R> {
+    if @has_seen(dot) { other.has_seen(dot) }
+  }
+
+  @entries.all(entry => not @is_ahead_of(other, entry.replica))
 }
 
 // The number of the replica's last write, or 0 if the register has seen none.

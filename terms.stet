@@ -39,6 +39,23 @@ pub spec fn Register.has_replaced(self, dot: Dot<R>) -> Bool {
   @has_seen(dot) and @value_at(dot) is none
 }
 
+pub spec fn Register.has_equal_at<R, V: Owned + Equal>(self, dot: Dot<R>, value: V) -> Bool {
+  @value_at(dot) is some(current) and current == value
+}
+
+// Whether this write can stand for a save of the value. Its own value is current and equal, and of
+// the writes that the context covers, it's the only one that isn't known to be replaced.
+pub spec fn Register.stands_for<R, V: Owned + Equal>(
+  self,
+  dot: Dot<R>,
+  context: Context<R>,
+  value: V,
+) -> Bool {
+  @has_equal_at(dot, value) and context.covers(dot) and every other: Dot<R> {
+    if context.covers(other) { other == dot or @has_replaced(other) }
+  }
+}
+
 // No dot names different values in the two registers. It takes a shared identifier or a write from
 // a rolled-back state to break this.
 pub spec fn Register.is_consistent_with(self, other: Register<R, V>) -> Bool {

@@ -52,6 +52,15 @@ fn settle<R: Key + Ordered + Copy + Owned, V: Owned + Copy>(a: R, b: R, value: V
   ours
 }
 
+fn is_skipped<R: Key + Ordered + Copy + Owned, V: Owned + Copy + Equal>(
+  take register: Register<R, V>,
+  replica: R,
+  value: V,
+) -> Bool {
+  sent = register.save_if_changed(replica, register.read().context, copy value)
+  not register.save_if_changed(replica, sent.context, copy value).is_stored
+}
+
 fn main() {
   texts = settle<Text, Text>("a", "b", "tea")
   floats = settle<(Text, u8), F64>(("a", 1), ("a", 2), 1.5)
@@ -65,6 +74,7 @@ fn main() {
 
   checks = [
     texts.read().values == ["tea"] and floats.read().values == [1.5] and seats.values == [12, 14],
+    is_skipped<Text, Text>(texts, "b", "milk") and is_skipped<(Text, u8), F64>(floats, ("a", 2), 1.5),
     mine.others == 1 and bytes.try_decode<Context<Int>>(bytes.encode(mine.context)) == mine.context,
     json.try_decode<Register<uuid.Uuid, Doc?>>(json.encode(docs)) == docs,
     bytes.try_decode<Register<uuid.Uuid, Doc?>>(bytes.encode(docs)) == docs,
