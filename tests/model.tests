@@ -1,8 +1,8 @@
 // Compares the package with a model that's written from the spec's words. The model keeps no dots
-// or counters: it names every write by its value, and remembers whole sets of writes.
+// or counters: it gives every write a name, and remembers whole sets of writes.
 import bytes
 import json
-import mvregister { Context, Register }
+import mvregister { Context, Register, Saved }
 import random
 
 type Replica = Int where 0 <= it < 4
@@ -12,6 +12,8 @@ type Step =
   | look(client: Client, at: Replica)
   | write(client: Client, at: Replica)
   | save(client: Client, at: Replica)
+  // Picks one of the replica's current values, or the latest that anyone wrote, or a new one.
+  | save_if_changed(client: Client, at: Replica, pick: u8)
   | resolve(at: Replica)
   | send(from: Replica)
   // Picks one of the states that were ever sent, so they arrive late, twice and out of order.
@@ -44,6 +46,8 @@ data World {
   sessions: List<Session>,
   sent: List<Node> = [],
   writes: List<Write> = [],
+  // A write's value is its own name, unless it repeats an earlier one's.
+  repeats: Map<Write, Write> = Map(),
 }
 
 fn World.new() -> World {
@@ -54,6 +58,39 @@ fn World.next_write(edit self, at: Replica) -> Write {
   value: Write = (at, @writes.size)
   @writes.push(value)
   value
+}
+
+fn World.value_of(self, write: Write) -> Write { @repeats.get(write) else write }
+fn World.values_of(self, writes: [Write]) -> List<Write> { writes.map(write => @value_of(write)) }
+
+// The client has saved this write, or been told that it needn't.
+fn World.go_on_from(edit self, write: Write, client: Client, at: Replica, saved: Saved<Int>) {
+  model = @nodes[at].model
+  expect saved.others == model.current().count(other => other != write)
+  seen = Set.of([write]).union(@sessions[client].seen).union(model.seen)
+  @sessions[client] = Session { context: saved.context, seen }
+}
+
+fn World.save_if_changed(edit self, client: Client, at: Replica, value: Write) {
+  session = @sessions[client]
+  before = copy @nodes[at]
+  sent = @nodes[at].register.save_if_changed(at, session.context, value)
+  saved = Saved { context: sent.context, others: sent.others }
+
+  // There's nothing new if a save would leave the same values as there are, here and wherever it
+  // arrived, only with its own write in place of an equal one.
+  would_replace = session.seen.difference(before.model.seen).keys()
+  if would_replace is [only] and before.model.received.has(only) and @value_of(only) == value {
+    expect not sent.is_stored and @nodes[at].register == before.register
+    @go_on_from(only, client, at, saved)
+  } else {
+    expect sent.is_stored
+    write = @next_write(at)
+    @repeats[write] = value
+    @nodes[at].model.received.add(write)
+    @nodes[at].model.seen.add_all(session.seen)
+    @go_on_from(write, client, at, saved)
+  }
 }
 
 fn World.run(edit self, step: Step) {
@@ -82,10 +119,15 @@ fn World.run(edit self, step: Step) {
       seen = Set.of([value]).union(session.seen).union(replaced)
       @sessions[client] = Session { context: saved.context, seen }
     }
+    :save_if_changed(client, at, pick) => {
+      var choices = @values_of(@nodes[at].model.current() + @writes.last_items(1))
+      choices.push((at, @writes.size))
+      @save_if_changed(client, at, choices[Int(pick) % choices.size])
+    }
     :resolve(at) => {
       value: Write = (at, @writes.size)
+      current = @values_of(@nodes[at].model.current())
       edit node = @nodes[at]
-      current = node.model.current()
       var shown = List<List<Write>>()
       is_resolved = node.register.resolve(at, values => {
         shown.push(values)
@@ -135,7 +177,7 @@ fn World.stored(self, known: Set<Write>, current: [Write]) -> Stored {
 
     is_plain = gaps.missing.is_empty() and made[last - values.size..last] == values
     counter: StoredCounter = if is_plain { :plain(last) } else { :gapped(gaps) }
-    entries.push(StoredEntry { replica, counter, values })
+    entries.push(StoredEntry { replica, counter, values: @values_of(values) })
   }
 
   Stored { entries }
@@ -153,10 +195,11 @@ fn expect_agreement(world: World) {
   for session in world.sessions { world.expect_covers(session.context, session.seen) }
   for node in world.nodes {
     reading = node.register.read()
-    expect reading.values == node.model.current()
+    current = world.values_of(node.model.current())
+    expect reading.values == current
 
     times = node.register.read_as(write => write.1)
-    expect times.values == node.model.current().map(write => write.1)
+    expect times.values == current.map(write => write.1)
     expect times.context == reading.context
 
     known = node.model.received.union(node.model.seen)
@@ -234,6 +277,40 @@ test "they also agree with it through a long history of saves" (seed: u64) {
   }
 
   expect_merge_laws(world)
+}
+
+test "and through a long history of saves that may be skipped" (seed: u64) {
+  var world = World.new(), rng = random.new(seed)
+
+  // The fewer replicas the editors use, the more often they meet their own values.
+  replicas = 1 + rng.below(4)
+  for _ in 0..120 {
+    world.run(
+      if rng.below(3) == 0 {
+        random_step(edit rng, 10)
+      } else {
+        :save_if_changed(rng.below(3), rng.below(replicas), u8(rng.below(256)))
+      }
+    )
+
+    expect_agreement(world)
+  }
+
+  expect_merge_laws(world)
+}
+
+test "whatever came before, a value is stored only the first time that it's sent" (
+  steps: List<Step>,
+  client: Client,
+  at: Replica,
+) {
+  var world = World.new()
+  for step in steps { world.run(step) }
+  value: Write = (0, 0)
+  world.save_if_changed(client, at, value)
+  before = copy world.nodes[at].register
+  for _ in 0..3 { world.save_if_changed(client, at, value) }
+  expect world.nodes[at].register == before
 }
 
 // The writes that a counter lists one by one.
