@@ -184,6 +184,58 @@ pub fn apply_all(edit note: Note, changes: [Change]) {
   }
 }
 
+// Whether it's stored or skipped, a value that's sent is current afterward, and all else that its
+// context covers has been replaced. That's what `keep_sending` starts from.
+pub fn send(edit note: Note, replica: Text, context: Context<Text>, value: Text) -> Context<Text> {
+  claim if succeeds {
+    any own: Dot<Text> { note.stands_for(own, result, value) }
+  }
+
+  spec before = note
+  sent = note.save_if_changed(replica, context, value)
+  prove if sent.is_stored {
+    note.stands_for(Dot { replica, counter: note.seen_from(replica) }, sent.context, value)
+  }
+
+  prove every own: Dot<Text> {
+    if before.stands_for(own, context, value) { note.stands_for(own, sent.context, value) }
+  }
+
+  sent.context
+}
+
+// Sends that value again after each round of other people's changes, with the context from the last
+// send, and returns whether it was ever stored. It isn't, unless one of those changes replaces it.
+pub fn keep_sending(
+  edit note: Note,
+  replica: Text,
+  context: Context<Text>,
+  value: Text,
+  own: Dot<Text>,
+  rounds: [List<Change>],
+) -> Bool {
+  proved require note.stands_for(own, context, value)
+  claim if succeeds and result {
+    any changes in rounds {
+      any change in changes { change.replaces(own) }
+    }
+  }
+
+  var latest = copy context
+  for done, changes in rounds {
+    invariant note.stands_for(own, latest, value) or any earlier in rounds[..done] {
+      any change in earlier { change.replaces(own) }
+    }
+
+    apply_all(edit note, changes)
+    sent = note.save_if_changed(replica, latest, value)
+    if sent.is_stored { return true }
+    latest = sent.context
+  }
+
+  false
+}
+
 // The claims of a function that takes a closure are only proved for the closures that it's given.
 pub fn resolve_by_joining(edit note: Note, replica: Text) {
   claim if (old note).seen_from(replica) < Int.max_value() { succeeds }
