@@ -236,6 +236,70 @@ pub fn Network.save(edit self, replica: Text, editor: Size, value: Text) {
   @editors.push(next)
 }
 
+// An editor saves if changed, and learns whether its value was stored.
+pub fn Network.save_if_changed(edit self, replica: Text, editor: Size, value: Text) -> Bool {
+  require editor < @editors.size
+
+  spec was = (old @editors)[editor]
+  claim if (old self).writes_by(replica) < Int.max_value() { succeeds }
+  claim if succeeds and result { @has_added(old self, replica, value) }
+  claim if succeeds and not result { identical(@writes, old @writes) }
+
+  // A skip gives the editor no new draft, so it gains no right to replace anyone's value.
+  claim if succeeds {
+    @editors.size == old @editors.size + 1
+      and @editors.last() is some(next)
+      and next.opened == was.opened
+      and every dot: Dot<Text> {
+        next.drafts.has(dot)
+          == (was.drafts.has(dot)
+            or (result and dot.replica == replica and dot.counter == @writes_by(replica)))
+      }
+  }
+
+  // Either way the replica holds the value, and has replaced all else that the editor read or
+  // saved.
+  claim if succeeds {
+    @replicas.get(replica) is some(note) and any own: Dot<Text> {
+      note.value_at(own) == value and every dot: Dot<Text> {
+        if was.opened.covers(dot) or was.drafts.has(dot) { dot == own or note.has_replaced(dot) }
+      }
+    }
+  }
+
+  // It replaces nothing else, unless an earlier write already had.
+  claim if succeeds and result {
+    every dot: Dot<Text> {
+      if @latest_had_seen(replica, dot) and not was.opened.covers(dot) and not was.drafts.has(dot) {
+        any earlier: Dot<Text> { had_seen(old @writes, earlier, dot) }
+      }
+    }
+  }
+
+  Editor { context, opened, drafts } = @editors[editor]
+  var note = copy @replicas.get(replica) else Note.new()
+  spec before = note
+  sent = note.save_if_changed(replica, context, value)
+  if sent.is_stored {
+    spec dot = Dot { replica, counter: note.seen_from(replica) }
+    next = Editor { context: sent.context, opened, drafts: proof_only(drafts.with_key(dot)) }
+    proof {
+      write_keeps_rules(self, before, note, dot, Write { value, context })
+      save_keeps_rules(self, before, was, next, dot, Write { value, context })
+    }
+
+    @writes = proof_only(@writes.with_entry(dot, Write { value, context }))
+    @editors.push(next)
+  } else {
+    next = Editor { context: sent.context, opened, drafts }
+    proof skip_keeps_rules(self, before, was, next)
+    @editors.push(next)
+  }
+
+  @replicas[replica] = note
+  sent.is_stored
+}
+
 // A replica resolves its conflict, if it has one. That's a write which has seen all that it holds.
 pub fn Network.resolve(edit self, replica: Text) -> Text? {
   claim if (old self).writes_by(replica) < Int.max_value() { succeeds }

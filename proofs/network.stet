@@ -63,3 +63,16 @@ proof fn save_keeps_rules(
   claim is_honest(next.context, writes)
   claim covers_its_own(next, writes)
 }
+
+// And so does the context that a skipped save returns.
+proof fn skip_keeps_rules(network: Network, note: Note, editor: Editor, next: Editor) {
+  require follows_from(note, network.writes)
+  require is_honest(editor.context, network.writes), covers_its_own(editor, network.writes)
+  require identical(next.opened, editor.opened), identical(next.drafts, editor.drafts)
+  require every dot: Dot<Text> {
+    next.context.covers(dot) == (editor.context.covers(dot) or note.has_replaced(dot))
+  }
+
+  claim is_honest(next.context, network.writes)
+  claim covers_its_own(next, network.writes)
+}
