@@ -257,6 +257,20 @@ fn random_step(edit rng: random.Rng, kinds: Int) -> Step {
   }
 }
 
+// The types of the version from before saves, in which a counter is always a number.
+data OldRegister is json.Json, bytes.Bytes { entries: List<OldEntry> }
+data OldEntry { replica: Int, counter: Int, values: List<Write> }
+data OldReading is json.Json, bytes.Bytes { values: List<Write>, context: OldContext }
+data OldContext { latest: List<OldDot> }
+data OldDot { replica: Int, counter: Int }
+
+fn expect_old_version_reads(register: Register<Int, Write>) {
+  stored = json.decode<OldRegister>(json.encode(register))
+  expect bytes.encode(stored) == bytes.encode(register)
+  reading = json.decode<OldReading>(json.encode(register.read()))
+  expect bytes.encode(reading) == bytes.encode(register.read())
+}
+
 test "the replicas agree with the model through a long history" (seed: u64) {
   var world = World.new(), rng = random.new(seed)
   for _ in 0..200 {
@@ -265,7 +279,10 @@ test "the replicas agree with the model through a long history" (seed: u64) {
   }
 
   // With no saves, there's nothing that the version from before them couldn't read.
-  for node in world.nodes { expect not json.encode(node.register).contains("last") }
+  for node in world.nodes {
+    expect not json.encode(node.register).contains("last")
+    expect_old_version_reads(node.register)
+  }
 }
 
 test "they also agree with it through a long history of saves" (seed: u64) {
