@@ -55,6 +55,17 @@ fn keep_saving(editors: Int, saves: Int) -> Numbers {
   register
 }
 
+// The same, but each editor sends one value over and over, so all but its first are skipped.
+fn keep_sending(editors: Int, sends: Int) -> Numbers {
+  var register = Numbers.new(), contexts = List.filled(editors, Context<Int>.empty())
+  for turn in 0..sends {
+    editor = turn % editors
+    contexts[editor] = register.save_if_changed(0, contexts[editor], editor).context
+  }
+
+  register
+}
+
 // Has a value from each of the replicas first, first + 2, first + 4 and so on.
 fn alternate_replicas(first: Int, count: Int) -> Numbers {
   var register = Numbers.new()
@@ -67,6 +78,8 @@ fn main() {
   timed("1M writes by two clients with stale contexts", () => two_stale_clients(million))
   timed("1M saves by two editors", () => keep_saving(2, million))
   timed("10K saves by 1,000 editors", () => keep_saving(1000, 10_000))
+  timed("1M skipped saves by two editors", () => keep_sending(2, million))
+  timed("10K skipped saves by 1,000 editors", () => keep_sending(1000, 10_000))
   timed("1M writes from one old context", () => from_one_old_context(million))
   timed("the same, and then resolved", () => {
     var register = from_one_old_context(million)
@@ -79,6 +92,15 @@ fn main() {
     register.merge(alternate_replicas(1, million / 2))
     register = bytes.try_decode<Numbers>(bytes.encode(register)) else panic("it was just encoded")
     register.resolve(0, values => values.size)
+    register
+  })
+
+  timed("1M replicas, and a conflict settled and then skipped", () => {
+    var register = alternate_replicas(0, million), context = register.read().context
+    for _ in 0..2 {
+      context = register.save_if_changed(0, context, million - 1).context
+    }
+
     register
   })
 
