@@ -9,6 +9,12 @@
   - *The context also covers another write that this copy doesn't know to be replaced.* Ann reads
     "tea" and "milk" and sends "tea", or she goes back from "coffee" to "tea" at a replica that
     "coffee" hasn't reached. A skip would leave "milk" or "coffee" current (rules 2 and 9).
+- **Is more of the proof about bytes worth weaker checks in programs that import this?** No derived
+  encoding gives the stored bytes, so a counter's are written by hand, and Stet's proof of the list
+  around it then doesn't apply. A small trial suggests that the prover could follow a hand-written
+  list too. But that hides the value's type from `stet check`, which then stops even a new optional
+  field until the importer vouches for it unchecked. The ticket doesn't call for that, so here the
+  lists stay derived.
 
 ## Rules that must always hold
 1. My value is never discarded unless a later write has seen it, even if someone else writes from

@@ -39,6 +39,7 @@ would keep a register per key.
 | `read_as(view)` | The same, with `view(value)` in place of each value, for those that can't or shouldn't be copied. |
 | `write(replica, context, value)` | Stores a value and discards those that the context covers, even if they only arrive later. The context may be from a read or a save at any replica, or `Context.empty()`. |
 | `save(replica, context, value)` | Does just what `write` does. Returns the `context` for that editor's next save, and `others`, the number of other values that are current in this copy. |
+| `save_if_changed(replica, context, value)` | The same, but stores nothing if that would only replace an equal value. Also returns `is_stored`. It needs values that have `==`. |
 | `merge(other)` | Takes in the writes that another replica's copy has received. |
 | `resolve(replica, combine)` | If there are several values, writes `combine(values)` over them and returns true. Like `read`, it needs values that can be copied. |
 
@@ -85,10 +86,42 @@ value that's `held`. The writes that were replaced take no room, however many sa
 
     {"entries":[{"replica":"a","counter":{"last":5,"missing":[2],"held":[4]},"values":["tea"]}]}
 
+## A client that sends its value on a timer
+Every save changes the register, which then has to be stored and synced again. If a client sends its
+value whether or not anyone has typed, use `save_if_changed`, and hand the client each new context.
+
+```stet
+import local/mvregister { Context, Register }
+
+fn main() {
+  var server = Register<Text, Text>.new(), context = Context<Text>.empty()
+  for value in ["tea", "tea", "coffee"] {
+    sent = server.save_if_changed("server", context, value)
+    context = sent.context
+    Console.print(if sent.is_stored { "stored" } else { "skipped" })  // stored, skipped, stored
+  }
+}
+```
+
+It's refused whenever a save would be. It's skipped if this copy has a current value that's equal to
+the given one, and that's all that the save would replace. The register is then exactly as it was,
+and `context` and `others` are as if the equal value had just been saved. Otherwise it's an ordinary
+save. So:
+- **A value that this copy knows to be replaced isn't current, and sending it again stores it.** A
+  client that's left open brings its value back, beside the one that replaced it. Until this copy
+  learns of the replacement, the save is skipped, and the value is then dropped when it does.
+- **An equal value that the context doesn't cover is someone else's, so both are kept.** Otherwise
+  either editor's next save would discard the other's value. A client that never hands back its
+  latest context is stored every time.
+- **An equal value is stored if the context covers anything more that isn't known to be replaced,**
+  such as the other side of a conflict, or a later draft that went to another replica.
+- **Values are compared by `==`.** So -0.0 is no change from 0.0, and one with a NaN is always stored.
+
 ## What you have to do
-- **Upgrade every replica before any editor saves.** The version from before `save` rejects a
-  register or a context that has gaps. All that it stored still loads, and until someone saves, both
-  versions write the same JSON and bytes. If your project has recorded these types in saved/,
+- **Upgrade every replica before any editor makes either kind of save.** You can upgrade them one at
+  a time. The version from before `save` rejects a register or a context that has gaps, and even a
+  skipped save's context can. All that it stored still loads, and until someone saves, both versions
+  write the same JSON and bytes. If your project has recorded that version's types in saved/,
   `stet check` asks you to confirm that once. Give one `stet accept` the words that it prints for
   `Entry:same`, `Dot=Covered` and `Covered:same`, and then `saved:same` too if it asks for that.
 - **Give each replica its own identifier, and never write from a rolled-back state.** Store a write
@@ -119,6 +152,11 @@ terms.stet.
 - A write is refused only for the two reasons above, and then changes nothing.
 - A save is refused just when a write is, and leaves the same register. Its context covers exactly
   the writes listed above, and `others` is the number of the register's other values.
+- A save if changed is refused just when a save is, and is skipped in just the case above. A refusal
+  or a skip changes nothing. Otherwise it stores and discards what a save does. Either way its
+  context and `others` are as described.
+- If you keep sending one value to one replica, each time with the context from your last, it isn't
+  stored after the first time, until one of the writes or merges in between replaces it.
 - `read` returns one value for each surviving write and no others, by replica and then oldest first.
   Its context covers exactly the writes that the register has seen. `read_as` returns the view of
   each of those values, in the same order, with the same context.
@@ -132,11 +170,15 @@ terms.stet.
   same replica and number.
 - A register or a context lists each replica once, and no index or counter goes out of range.
 - A register, a context or a reading that's written as JSON reads back as it was.
+- Any counter that's written as bytes reads back as it was, with or without gaps and whatever bytes
+  are around it. One without gaps is written just as a number is. Counters are the only part whose
+  bytes this package writes by hand, and putting them together with the rest is only tested.
 
 **Of whole histories,** in which each replica has its own identifier and is never rolled back, and
 each context is empty or comes from a read or a save. There may be any number of replicas and
-clients, who read, write, save, resolve and merge, with messages that are lost, late, repeated or
-reordered. A save counts as a write, and a write has *seen* those that its context covers.
+clients, who read, write, save, save if changed, resolve and merge, with messages that are lost,
+late, repeated or reordered. A save that's stored counts as a write, and a write has *seen* those
+that its context covers.
 - No two values are given the same replica and number, so those laws of merging always apply.
 - Replicas that know of the same writes are equal. A replica knows of a write once that has arrived,
   or a later write that had seen it has.
@@ -144,6 +186,8 @@ reordered. A save counts as a write, and a write has *seen* those that its conte
   seen it.
 - A save replaces what its editor read and all its earlier drafts, through whichever replicas. It
   replaces nothing else, unless an earlier write already had.
+- After a save if changed, even one that's skipped, the replica holds the value and has replaced all
+  else that its editor read or saved. A skip never lets a later save replace anyone else's value.
 - A write is never refused with `:context_ahead`.
 - A register has at most one counter for each replica that has accepted a write, and so does the
   context of a read. It has no values but the surviving ones.
@@ -158,9 +202,11 @@ reordered. A save counts as a write, and a write has *seen* those that its conte
 ## What's only tested
 - That a conflict gives its memory back, whether it's settled at once or a little at a time. The
   room that's kept for a replica's values stays under four times their number, plus 16.
-- That a register, a context or a reading reads back from bytes, and that a program which never saves
-  reads and writes the same JSON and bytes as before. A counter's bytes are written by hand to keep
-  them so, and the prover can't follow that, here or in a claim of yours.
+- That a whole register, context or reading reads back from bytes, even one without gaps. The part
+  that isn't proved is Stet's own code for the lists and records around the counters, with the
+  identifiers and values in them. Stet proves that code only for types that have no hand-written
+  part, so it doesn't apply here or in a claim of yours. NOTES.md says what going further would cost.
+- That a program which makes no kind of save reads and writes the same JSON and bytes as before.
 - That the JSON of a register or a context holds nothing but its counters, the surviving values, and
   a number for each write that's current as far as it knows. That saving doesn't make it grow is
   tested with three editors who roam over four replicas, and with two who save a million times.
@@ -169,7 +215,7 @@ reordered. A save counts as a write, and a write has *seen* those that its conte
   test of values that can't be copied, and one that a float is refused as an identifier.
 - That `resolve` calls `combine` just once, and only if there's a conflict.
 - That a program which adds this package can be released, even under `must not panic`. A script
-  releases the examples above, and a program that makes every call.
+  releases the first two examples above, and a program that makes every call.
 
 ## What's checked at run time
 Decoding checks that replicas are in order, and that counters are positive and cover their values.
@@ -184,4 +230,5 @@ replica goes through all the others, so merging in 10,000 one at a time takes as
 
 A save takes about m log m steps more for the m values that are current as far as its copy knows,
 and so does a write or a merge where there are gaps. A million saves by two editors take 0.15 s, and
-with a thousand editors whose drafts all conflict, a save takes 6 µs.
+with a thousand editors whose drafts all conflict, a save takes 6 µs. A skipped one takes about as
+long with two editors, and twice as long with a thousand.

@@ -12,21 +12,28 @@ cd app
 stet add "$package" local/mvregister
 
 # First, the examples in README.md.
-release_example() {
+copy_example() {
   awk -v wanted="$1" '/^```/ { inside = $0 == "```stet" && ++count == wanted; next } inside' \
     "$package/README.md" > src/main.stet
-  stet release
 }
 
-release_example 1
+copy_example 1
+stet release
 test "$(out/main)" = "coffee, cocoa
 coffee or cocoa"
 
-release_example 2
+copy_example 2
+stet release
 test "$(out/main)" = "1 other
 1 other
 1 other
 tea, milk"
+
+# A release is slow, and the program below has this one's call too.
+copy_example 3
+test "$(stet run src/main.stet)" = "stored
+skipped
+stored"
 
 # Then every call and both formats, on several kinds of type, in a program that may never panic.
 cat > src/main.stet <<'END'
