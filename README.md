@@ -187,7 +187,8 @@ that its context covers.
 - A save replaces what its editor read and all its earlier drafts, through whichever replicas. It
   replaces nothing else, unless an earlier write already had.
 - After a save if changed, even one that's skipped, the replica holds the value and has replaced all
-  else that its editor read or saved. A skip never lets a later save replace anyone else's value.
+  else that its editor read or saved. A skip doesn't count as one of its drafts, so a later save
+  still replaces only what the editor read or stored, or what another write already had.
 - A write is never refused with `:context_ahead`.
 - A register has at most one counter for each replica that has accepted a write, and so does the
   context of a read. It has no values but the surviving ones.

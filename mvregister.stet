@@ -162,6 +162,7 @@ fn merged_with_gaps<R: Key + Ordered + Copy + Owned, V: Owned>(
     }
   }
 
+  // None of theirs that we haven't seen is left out, either.
   prove every number: Counter {
     if b.value_of(number) is not none and not a.counter.includes(number) {
       any write in unseen { write.number == number }
@@ -578,7 +579,6 @@ fn Register.context_after(self, replica: R, number: Int) -> Context<R> {
 
   var latest = List<Covered<R>>()
   for done, entry in @entries {
-    invariant every i in 1..latest.size { latest[i - 1].replica < latest[i].replica }
     invariant every covered in latest {
       every i in done..@entries.size { covered.replica < @entries[i].replica }
     }

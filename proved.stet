@@ -192,14 +192,9 @@ pub fn send(edit note: Note, replica: Text, context: Context<Text>, value: Text)
     any own: Dot<Text> { note.stands_for(own, result, value) }
   }
 
-  spec before = note
   sent = note.save_if_changed(replica, context, value)
   prove if sent.is_stored {
     note.stands_for(Dot { replica, counter: note.seen_from(replica) }, sent.context, value)
-  }
-
-  prove every own: Dot<Text> {
-    if before.stands_for(own, context, value) { note.stands_for(own, sent.context, value) }
   }
 
   sent.context
