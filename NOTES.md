@@ -1,8 +1,8 @@
 # Notes
 
 ## Open questions about the spec
-- **Should a save if changed be skipped for every equal value?** The ticket says so, but on two kinds
-  of input that would break rules below which it doesn't name. There the rules win, and it's stored.
+- **Should a save if changed be skipped for every equal value?** The ticket says so, but on two
+  kinds of input that breaks rules below which it doesn't name. There they win, and it's stored.
   - *The context doesn't cover the equal value.* Ann and Bo each type "tea", unseen by the other. If
     Bo's were skipped they'd share one write, and either one's next save would discard the other's
     value (rules 1 and 8). So a client that doesn't hand its context back is stored every time.

@@ -115,7 +115,7 @@ save. So:
   latest context is stored every time.
 - **An equal value is stored if the context covers anything more that isn't known to be replaced,**
   such as the other side of a conflict, or a later draft that went to another replica.
-- **Values are compared by `==`.** So -0.0 is no change from 0.0, and one with a NaN is always stored.
+- **Values are compared by `==`.** So -0.0 is no change from 0.0, and a NaN is always stored.
 
 ## What you have to do
 - **Upgrade every replica before any editor makes either kind of save.** You can upgrade them one at
@@ -206,7 +206,7 @@ that its context covers.
 - That a whole register, context or reading reads back from bytes, even one without gaps. The part
   that isn't proved is Stet's own code for the lists and records around the counters, with the
   identifiers and values in them. Stet proves that code only for types that have no hand-written
-  part, so it doesn't apply here or in a claim of yours. NOTES.md says what going further would cost.
+  part, so it doesn't apply here or in a claim of yours. NOTES.md has the cost of going further.
 - That a program which makes no kind of save reads and writes the same JSON and bytes as before.
 - That the JSON of a register or a context holds nothing but its counters, the surviving values, and
   a number for each write that's current as far as it knows. That saving doesn't make it grow is
