@@ -144,17 +144,21 @@ save. So:
 
 ## What's proved
 The claims are in mvregister.stet, tally.stet, proved.stet and network.stet, in the words of
-terms.stet.
+terms.stet. Each replica numbers the writes that it accepts, and a register's *counter* for that
+replica says which of them it has seen.
 
 **Of each call,** whatever the registers and contexts:
 - A write stores its value, discards every value that its context covers, and keeps all the others.
   Two writes from one old context both survive, even through one replica.
-- A write is refused only for the two reasons above, and then changes nothing.
-- A save is refused just when a write is, and leaves the same register. Its context covers exactly
-  the writes listed above, and `others` is the number of the register's other values.
-- A save if changed is refused just when a save is, and is skipped in just the case above. A refusal
-  or a skip changes nothing. Otherwise it stores and discards what a save does. Either way its
-  context and `others` are as described.
+- A write is refused only if its context covers a write by this replica that the register hasn't
+  seen, or the replica's counter is used up. It then changes nothing.
+- A save is refused just when a write is, and leaves the same register. Its context covers the saved
+  value, all that the given context covered, what this copy knows to be replaced, and nothing else.
+  `others` is the number of the register's other values.
+- A save if changed is refused just when a save is. Otherwise it's skipped exactly if its context
+  covers a current value that's equal, and this copy knows that all else it covers is replaced. An
+  equal value alone isn't enough. A skip changes nothing, and answers as if that value had just been
+  saved. If it isn't skipped, it's a save.
 - If you keep sending one value to one replica, each time with the context from your last, it isn't
   stored after the first time, until one of the writes or merges in between replaces it.
 - `read` returns one value for each surviving write and no others, by replica and then oldest first.
@@ -166,38 +170,41 @@ terms.stet.
 - Through any series of writes and merges, a value stays until a context covers it or a merged
   register has replaced it, and a replaced value never comes back.
 - Merging is associative and idempotent. It's also commutative, and replicas that merge the same
-  states in any order or repetition are equal, provided that no two different values were given the
-  same replica and number.
+  states in any order or repetition are equal, provided that no replica gave two different values
+  the same number. A rollback or a shared identifier can do that.
 - A register or a context lists each replica once, and no index or counter goes out of range.
 - A register, a context or a reading that's written as JSON reads back as it was.
-- Any counter that's written as bytes reads back as it was, with or without gaps and whatever bytes
-  are around it. One without gaps is written just as a number is. Counters are the only part whose
-  bytes this package writes by hand, and putting them together with the rest is only tested.
+- In bytes, only a counter is proved to read back, with or without gaps. One without gaps is written
+  as a plain number. That a whole register, context or reading reads back is only tested.
 
 **Of whole histories,** in which each replica has its own identifier and is never rolled back, and
 each context is empty or comes from a read or a save. There may be any number of replicas and
 clients, who read, write, save, save if changed, resolve and merge, with messages that are lost,
 late, repeated or reordered. A save that's stored counts as a write, and a write has *seen* those
 that its context covers.
-- No two values are given the same replica and number, so those laws of merging always apply.
+- No replica gives two values the same number, so those laws of merging always apply.
 - Replicas that know of the same writes are equal. A replica knows of a write once that has arrived,
   or a later write that had seen it has.
 - A replica holds a write's value exactly if it knows of that write, and of no later one that had
   seen it.
 - A save replaces what its editor read and all its earlier drafts, through whichever replicas. It
-  replaces nothing else, unless an earlier write already had.
+  replaces nothing else, unless an earlier write already had. That write may not have reached this
+  replica yet.
 - After a save if changed, even one that's skipped, the replica holds the value and has replaced all
-  else that its editor read or saved. A skip doesn't count as one of its drafts, so a later save
-  still replaces only what the editor read or stored, or what another write already had.
+  else that its editor read or saved. A skip never lets a later save replace someone else's value
+  that the editor hasn't read, unless another write already had.
 - A write is never refused with `:context_ahead`.
 - A register has at most one counter for each replica that has accepted a write, and so does the
   context of a read. It has no values but the surviving ones.
 
 **Where the proofs stop.**
 - They're checked for registers whose identifiers and values are Text, and for the few `combine` and
-  `view` functions in this project. The code is the same for others.
+  `view` functions in this project. The code is the same for others, but it relies on your type's
+  `==` and formats. A value that holds a NaN is stored every time it's sent, a change that `==`
+  ignores (such as a Map's order) is skipped, and a register reads back only if its values do.
 - They're about calls that return, so they assume that memory doesn't run out.
-- They count counters and values, and not bytes or the gaps in a counter.
+- They limit the number of counters and values, but not a counter's list of gaps. So it's only
+  tested that saving for ever makes nothing grow.
 - Nothing here can show that your replicas keep to "What you have to do".
 
 ## What's only tested
@@ -216,7 +223,8 @@ that its context covers.
   test of values that can't be copied, and one that a float is refused as an identifier.
 - That `resolve` calls `combine` just once, and only if there's a conflict.
 - That a program which adds this package can be released, even under `must not panic`. A script
-  releases the first two examples above, and a program that makes every call.
+  releases the first two examples above, and a program that makes every call. None of those uses
+  Stet's store, which at present refuses a table of registers (see REVIEWS.md).
 
 ## What's checked at run time
 Decoding checks that replicas are in order, and that counters are positive and cover their values.
