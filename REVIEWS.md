@@ -95,3 +95,74 @@ README.md or NOTES.md names each of these gaps. I tried them, and they could hur
    shows only "three" and b only "two", with no error.
 7. **Should a context be tied to its key?** One from another key discarded a value that its writer
    had never seen. A forged one, written at one replica and merged, used up another's counter.
+
+## 2027-01-06, at 32528a0
+One new bug: a program can't be released if it uses certain types in a register. The code is as it
+was in the review above, so its two bugs are still open. This one looked where that one didn't.
+
+### What I tried
+All of it was from projects of my own that add the package with `stet add`.
+- Releasing programs with about 70 pairs of identifier and value types. I also released a page that
+  keeps a register in the browser, a library that's called from Python, and a full-stack server that
+  takes contexts and keeps registers as `json.AsText`. I didn't run that server.
+- 30 random histories of 300 steps, natively and on a page in Stet's simulated browser, with odd
+  names for replicas and counters that cross 2^32, 2^53 and the largest Int. Both gave the same hash
+  of every state's JSON and bytes, and every state read back.
+- JSON as other programs write it, with members reordered, repeated or null, and `3.0` for 3. Values
+  nested 100 deep, and identifiers that are bytes, times, u64 or i128.
+- Twenty tasks sending through one `shared_state`, replicas on two versions of an app, a replica
+  that's lost for good, and the same writes timed with and without a gap.
+
+### Bugs
+**1. A program that makes one write can't be released, for some identifier and value types.**
+
+In a project from `stet new app tool empty`, add the package, and run `stet release` on this:
+
+```stet
+import local/mvregister { Context, Register }
+
+fn main() {
+  var register = Register<(List<Text>, Int), Text>.new()
+  register.write((["eu", "west"], 1), Context.empty(), "x")
+  Console.print("{register.read().values.size}")
+}
+```
+
+*Right answer:* it's released, as it is with the version from before saves (ca45f56). NOTES.md says
+"I can release a program that uses this package" (rule 7). README.md says that R is "any ordered
+key, such as an Int, a Text or a tuple", and that V "can be any type that owns its data".
+
+*What it did:* it passes `stet check`, and `stet run` prints 1. But the release stops with "FAILED:
+2 claims aren't proved", and builds nothing. Both claims are in the package, and the program has no
+claim or `must` line of its own. A second try fails too. I saw it with two kinds of type:
+- R is `(List<Text>, Int)`, `(Text, List<Text>)`, or an Ordered record of a `List<Text>` and an Int
+  or a `List<u8>`. The claims are at mvregister.stet:813 and 814.
+- V is `()`, a record with no fields, or a variant with one empty case. The claims are at
+  mvregister.stet:200 and 235.
+
+For the second, use `Register<Text, ()>` and `register.write("a", Context.empty(), ())`. Both kinds
+are released with ca45f56, and both already fail with d315c1a. These types are unusual, and the rest
+passed, including `List<Text>` alone and a Uuid. But a user only finds out when they come to ship.
+
+### For the owner to decide
+1. **Should syncing through an older version of an app lose part of a value for good?** The app's
+   new version adds `due: Int? = none` to its value. Replica a writes `{"text":"tea","due":5}`. It
+   reaches c through b, which is on the old version and uses `json.decode`, as the demo does. Now a
+   has the date and c doesn't, however often they merge both ways, with no error. When someone at c
+   reads and edits the text, the date is gone at a too. Each replica kept to "What you have to do".
+   README.md only says that a register reads back if its values do. With bytes or `decode_strict`, b
+   refuses the message.
+2. **Should a gap outlive a replica that's lost?** Replica a holds 1,000 values that b has never
+   merged. An editor who has read nothing saves at a and then at b, and a is lost. After 1,000 reads
+   and writes, b has one value, but it and each read's context are still 4 KB of JSON. No call drops
+   the missing writes, so even one of them leaves a gap for good, which the version from before
+   saves can't read. NOTES.md says that a register is "a little longer while it has a gap".
+3. **Should one editor's saves make other clients' writes thousands of times slower?** A client
+   writes 100,000 times from one old context, which takes 13 ms. If an editor's second save at that
+   replica has left a gap, the same writes take 83 s. README.md gives the cost of a write where
+   there are gaps, but its time for a million conflicting writes is without one.
+4. **Should reordering an identifier's fields make stored registers unreadable?** R is an Ordered
+   `Device { user: Text, number: Int }`, and ("ann", 2) and ("bo", 1) have written. Swap the two
+   fields in the declaration, and the saved bytes decode as none. `stet check` gives only the
+   message of the earlier review's bug 2, and its `saved:same` lets the change through. README.md
+   says that decoding checks the replicas' order, but not that R's order must never change.
