@@ -28,8 +28,8 @@ data Covered<R: Key + Ordered + Copy + Owned> { replica: R, counter: Tally }
 // What a writer has seen, as a version vector that may have gaps. Use a context only with the
 // register that it came from, or with another replica's copy of that register.
 pub type Context<R: Key + Ordered + Copy + Owned> { latest: List<Covered<R>> }
-  claim every i in 1..@latest.size { @latest[i - 1].replica < @latest[i].replica },
-    "must list each replica once, in order"
+  // Like Register's, this claim mustn't have a message.
+  claim every i in 1..@latest.size { @latest[i - 1].replica < @latest[i].replica }
 
 Context is Equal
 pub Context<R: Key + Ordered + Copy + Owned + Json> is Json
@@ -257,8 +257,8 @@ fn numbered<V: Owned>(numbers: [Counter], take values: List<V>) -> List<Numbered
 //
 // The entries are sorted by replica, so registers that know the same writes are equal.
 pub type Register<R: Key + Ordered + Copy + Owned, V: Owned> { entries: List<Entry<R, V>> }
-  claim every i in 1..@entries.size { @entries[i - 1].replica < @entries[i].replica },
-    "must list each replica once, in order"
+  // If this claim had a message, `stet check` couldn't compare an importer's old R or V with a new.
+  claim every i in 1..@entries.size { @entries[i - 1].replica < @entries[i].replica }
 
 Register is Equal
 pub Register<R: Key + Ordered + Copy + Owned + Json, V: Owned + Json> is Json
