@@ -35,6 +35,28 @@ test "$(stet run src/main.stet)" = "stored
 skipped
 stored"
 
+# Makes one write, given the two types, an identifier and a value.
+release_one_write() {
+  cat > src/main.stet <<END
+import local/mvregister { Context, Register }
+
+pub data Nothing {}
+
+fn main() {
+  var register = Register<$1>.new()
+  register.write($2, Context.empty(), $3)
+  Console.print("{register.read().values.size}")
+}
+END
+  stet release
+  test "$(out/main)" = 1
+}
+
+release_one_write '(List<Text>, Int), Text' '(["eu", "west"], 1)' '"x"'
+release_one_write '(Text, List<Text>), Text' '("eu", ["west"])' '"x"'
+release_one_write 'Text, ()' '"a"' '()'
+release_one_write 'Text, Nothing' '"a"' 'Nothing {}'
+
 # Then every call and both formats, on several kinds of type, in a program that may never panic.
 cat > src/main.stet <<'END'
 must not panic
