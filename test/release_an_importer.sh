@@ -94,6 +94,7 @@ fn main() {
   texts = settle<Text, Text>("a", "b", "tea")
   floats = settle<(Text, u8), F64>(("a", 1), ("a", 2), 1.5)
   docs = settle<uuid.Uuid, Doc?>(uuid.v4(Random.bytes(16)), uuid.v4(Random.bytes(16)), none)
+  marks = settle<(List<Text>, Int), ()>((["eu", "west"], 1), (["eu"], 2), ())
 
   var tickets = Register<Int, Ticket>.new(), others = Register<Int, Ticket>.new()
   others.write(1, Context.empty(), Ticket { seat: 12 })
@@ -104,6 +105,7 @@ fn main() {
   checks = [
     texts.read().values == ["tea"] and floats.read().values == [1.5] and seats.values == [12, 14],
     is_skipped<Text, Text>(texts, "b", "milk") and is_skipped<(Text, u8), F64>(floats, ("a", 2), 1.5),
+    is_skipped<(List<Text>, Int), ()>(marks, (["eu"], 2), ()),
     mine.others == 1 and bytes.try_decode<Context<Int>>(bytes.encode(mine.context)) == mine.context,
     json.try_decode<Register<uuid.Uuid, Doc?>>(json.encode(docs)) == docs,
     bytes.try_decode<Register<uuid.Uuid, Doc?>>(bytes.encode(docs)) == docs,
@@ -123,3 +125,7 @@ done
 stet accept
 stet release
 test "$(out/main)" = true
+
+# A proof that's searched for again with the importer's types may not be found. So whichever calls a
+# program makes, its release mustn't need any of this package's claims.
+grep 'not proved here, because they all belong to packages' out/main.report
