@@ -27,7 +27,8 @@
 5. A write or a save that's refused changes nothing.
 6. A register or a context grows with its replicas and with the values that are current as far as it
    knows, and not with its writes or clients. Saving for ever makes neither grow.
-7. I can release a program that uses this package.
+7. I can release a program that uses this package, with any identifier and value types that README.md
+   allows.
 8. However often I save, and through whichever replicas, I never discard a value that I haven't read
    or saved myself, unless another write had already replaced it.
 9. If I give each save the context from my last, my earlier drafts are gone wherever my latest

@@ -2,6 +2,9 @@
 //
 // Without saves, that's always the writes from number 1 up to some counter. A save's context leaves
 // out other people's values, so it can have gaps, and so can a register that it's given to.
+//
+// A function with a `proved require` mustn't be `pub`. An importer's release would prove it again
+// at each caller, for the importer's own types, and for some of those no proof is found.
 
 part proofs/tally
 
@@ -64,7 +67,11 @@ fn has_gap(last: Counter, missing: [Counter], held: [Counter]) -> Bool {
 }
 
 // The lists are as in Gaps.
-pub fn Tally.of(last: Counter, take missing: List<Counter>, take held: List<Counter>) -> Tally {
+internal fn Tally.of(
+  last: Counter,
+  take missing: List<Counter>,
+  take held: List<Counter>,
+) -> Tally {
   proved require is_rising(missing), is_rising(held)
   proved require every number in missing { number < last and not held.has(number) }
   proved require every number in held { number <= last }
@@ -143,7 +150,7 @@ pub fn Tally.without_values(self) -> Tally {
 }
 
 // The same again, but for some that are left out. It's none if that leaves no write.
-pub fn Tally.without(self, take numbers: List<Counter>) -> Tally? {
+internal fn Tally.without(self, take numbers: List<Counter>) -> Tally? {
   proved require is_rising(numbers), every number in numbers { @includes(number) }
   claim if result is some(rest) { rest.held().is_empty() }
   claim every number: Counter {
@@ -172,7 +179,7 @@ pub fn Tally.without(self, take numbers: List<Counter>) -> Tally? {
 }
 
 // The writes that either tally has, of which these are held.
-pub fn Tally.union(self, other: Tally, take held: List<Counter>) -> Tally {
+internal fn Tally.union(self, other: Tally, take held: List<Counter>) -> Tally {
   proved require is_rising(held),
     every number in held { @includes(number) or other.includes(number) }
   claim result.last() == max(@last(), other.last())
