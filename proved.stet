@@ -356,3 +356,17 @@ pub fn reading_reads_back(reading: Reading<Text, Text>) {
   claim json.try_decode<Reading<Text, Text>>(json.encode(reading)) == reading
   tested claim bytes.try_decode<Reading<Text, Text>>(bytes.encode(reading)) == reading
 }
+
+// What goes into a store's row comes back whole. Like a store, these proofs need a type that has no
+// hand-written part.
+pub fn stored_register_reads_back(note: Note) {
+  claim bytes.try_decode<Note>(bytes.encode(note)) == note
+}
+
+pub fn stored_context_reads_back(context: Context<Text>) {
+  claim bytes.try_decode<Context<Text>>(bytes.encode(context)) == context
+}
+
+pub fn stored_reading_reads_back(reading: Reading<Text, Text>) {
+  claim bytes.try_decode<Reading<Text, Text>>(bytes.encode(reading)) == reading
+}
