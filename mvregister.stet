@@ -7,13 +7,13 @@
 
 pub module
 
-part terms, proofs/lemmas
+part stored, terms, proofs/lemmas
 
 must only panic explicitly
 
 import bytes { Bytes }
 import json { Json }
-import ./tally { Tally, is_listed, is_rising, same_numbers, same_tally }
+import ./tally { Gaps, Tally, is_listed, is_rising, same_numbers, same_tally }
 
 // A replica's first write is number 1.
 pub type Counter = Int where it >= 1

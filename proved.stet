@@ -2,7 +2,8 @@
 import bytes
 import json
 import ./mvregister {
-  Context, Counter, Dot, Reading, Register, WriteError, dots_decide_equality, dots_name_the_values,
+  Context, Counter, Dot, Reading, Register, StoredContext, StoredReading, StoredRegister,
+  WriteError, dots_decide_equality, dots_name_the_values,
 }
 import ./network { Network, states_are_consistent }
 import ./tally { Gaps, Tally }
@@ -360,13 +361,14 @@ pub fn reading_reads_back(reading: Reading<Text, Text>) {
 // What goes into a store's row comes back whole. Like a store, these proofs need a type that has no
 // hand-written part.
 pub fn stored_register_reads_back(note: Note) {
-  claim bytes.try_decode<Note>(bytes.encode(note)) == note
+  claim bytes.try_decode<StoredRegister<Text, Text>>(bytes.encode(note.to_stored()))?.load() == note
 }
 
 pub fn stored_context_reads_back(context: Context<Text>) {
-  claim bytes.try_decode<Context<Text>>(bytes.encode(context)) == context
+  claim bytes.try_decode<StoredContext<Text>>(bytes.encode(context.to_stored()))?.load() == context
 }
 
 pub fn stored_reading_reads_back(reading: Reading<Text, Text>) {
-  claim bytes.try_decode<Reading<Text, Text>>(bytes.encode(reading)) == reading
+  claim bytes.try_decode<StoredReading<Text, Text>>(bytes.encode(reading.to_stored()))?.load()
+    == reading
 }

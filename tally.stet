@@ -93,6 +93,10 @@ pub fn Tally.last(self) -> Counter {
   }
 }
 
+pub fn Tally.gaps(self) -> Box<Gaps>? {
+  if self is :gapped(gaps) { gaps } else { none }
+}
+
 pub fn Tally.missing(self) -> [Counter] {
   claim is_rising(result)
 

@@ -64,11 +64,20 @@ change_the_identifier() {
   expect_after 's/<= 99/<= 9/' 'Some `Id` values that were saved may not pass'
 }
 
-for format in bytes json; do
-  for holder in 'List<(Id, Doc)>' 'mvregister.Register<Id, Doc>' 'mvregister.Reading<Id, Doc>' \
-      'mvregister.Register<Text, Doc>' 'mvregister.Context<Id>'; do
+# Takes a format, and then the types to save in it.
+change_each() {
+  format=$1
+  shift
+  for holder; do
     record "$holder" $format
     case $holder in *Doc*) change_the_value ;; esac
     case $holder in *Id*) change_the_identifier ;; esac
   done
+}
+
+for format in bytes json; do
+  change_each $format 'List<(Id, Doc)>' 'mvregister.Register<Text, Doc>' \
+    'mvregister.Register<Id, Doc>' 'mvregister.Reading<Id, Doc>' 'mvregister.Context<Id>'
 done
+
+change_each bytes 'mvregister.StoredRegister<Id, Doc>' 'mvregister.StoredReading<Id, Doc>'

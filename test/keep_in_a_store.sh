@@ -14,15 +14,15 @@ export DATA="$work/data"
 
 cat > src/main.stet <<'END'
 import json
-import local/mvregister { Context, Reading, Register }
+import local/mvregister { Context, Register, StoredContext, StoredReading, StoredRegister }
 import server/rules
 import server/saved_state
 import server/store
 
 type State {
-  notes: store.Table<Text, Register<Text, Text>> = store.Table(),
-  contexts: store.Table<Text, Context<Text>> = store.Table(),
-  readings: store.Table<Text, Reading<Text, Text>> = store.Table(),
+  notes: store.Table<Text, StoredRegister<Text, Text>> = store.Table(),
+  contexts: store.Table<Text, StoredContext<Text>> = store.Table(),
+  readings: store.Table<Text, StoredReading<Text, Text>> = store.Table(),
 }
 
 State is store.Tables
@@ -34,16 +34,16 @@ fn begin(edit state: State) -> Text {
   var note = Register<Text, Text>.new()
   note.write("a", Context.empty(), "milk")
   draft = note.save("a", Context.empty(), "t")
-  state.contexts.put("k", note.save("a", draft.context, "tea").context)
-  state.readings.put("k", note.read())
-  state.notes.put("k", note)
+  state.contexts.put("k", note.save("a", draft.context, "tea").context.to_stored())
+  state.readings.put("k", note.read().to_stored())
+  state.notes.put("k", note.to_stored())
   "stored"
 }
 
 fn go_on(state: State) -> Text? {
-  var note = try state.notes.get("k")
-  context = try state.contexts.get("k")
-  reading = try state.readings.get("k")
+  var note = try state.notes.get("k")?.load()
+  context = try state.contexts.get("k")?.load()
+  reading = try state.readings.get("k")?.load()
   found = "{json.encode(note)} {reading == note.read()}"
   others = note.save("a", context, "teas").others
   "{found} {others} {note.read().values.join(",")}"

@@ -111,6 +111,8 @@ fn main() {
     bytes.try_decode<Register<uuid.Uuid, Doc?>>(bytes.encode(docs)) == docs,
     json.try_decode<Reading<Int, Int>>(json.encode(seats)) == seats,
     bytes.try_decode<Reading<Int, Int>>(bytes.encode(seats)) == seats,
+    docs.to_stored().load() == docs and marks.to_stored().load() == marks,
+    seats.to_stored().load() == seats and mine.context.to_stored().load() == mine.context,
   ]
 
   Console.print("{checks.all(passed => passed)}")
@@ -118,7 +120,8 @@ fn main() {
 END
 
 # A guard is only proved if the program reaches it, so a new call has to be added above.
-for call in $(sed -n 's/^pub fn \([A-Za-z]*\.\)\{0,1\}\([a-z_]*\).*/\2/p' "$package/mvregister.stet"); do
+for call in $(sed -n 's/^pub fn \([A-Za-z]*\.\)\{0,1\}\([a-z_]*\).*/\2/p' \
+    "$package/mvregister.stet" "$package/stored.stet"); do
   grep -q "\.$call(" src/main.stet || { echo "the program never calls $call"; exit 1; }
 done
 

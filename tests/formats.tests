@@ -2,7 +2,7 @@
 import bytes
 import codec
 import json
-import mvregister { Context, Reading, Register }
+import mvregister { Context, Reading, Register, StoredContext, StoredRegister }
 
 type Note = Register<Text, Text>
 
@@ -105,4 +105,46 @@ test "bytes are read as a register exactly if they keep its rules" {
   is_sound = first.counter >= max(1, first.values.size) and second.replica == "c"
   encoded = bytes.encode(LooseRegister { entries: [first, second] })
   expect (bytes.try_decode<Note>(encoded) is not none) == is_sound
+}
+
+// The same for the types that a store keeps.
+data LooseGaps { last: Int, missing: List<Int>, held: List<Int> }
+data LooseStoredEntry { replica: Text, counter: Int, values: List<Text>, gaps: LooseGaps? }
+data LooseStoredRegister is bytes.Bytes { entries: List<LooseStoredEntry> }
+data LooseStoredCovered { replica: Text, counter: Int, gaps: LooseGaps? }
+data LooseStoredContext is bytes.Bytes { latest: List<LooseStoredCovered> }
+
+test "a store's row is read exactly if it keeps the rules" {
+  counter = each(0..=3)
+  values = List<Text>.filled(each(0..=2), "tea")
+  held: List<Int> = each([], [1])
+  gaps: LooseGaps? = each(none, LooseGaps { last: 3, missing: [2], held })
+  next: Text = each("a", "b", "c")
+  entries: List<LooseStoredEntry> = [
+    LooseStoredEntry { replica: "b", counter, values, gaps },
+    LooseStoredEntry { replica: next, counter: 1, values: [], gaps: none },
+  ]
+
+  is_counted = next == "c" and if gaps is none { counter >= 1 } else { counter == 3 }
+  has_room = if gaps is none { values.size <= counter } else { values.size == held.size }
+  register = bytes.encode(LooseStoredRegister { entries })
+  expect (bytes.try_decode<StoredRegister<Text, Text>>(register) is not none)
+    == (is_counted and has_room)
+
+  latest = entries.map(it => LooseStoredCovered {
+    replica: it.replica,
+    counter: it.counter,
+    gaps: it.gaps,
+  })
+
+  context = bytes.encode(LooseStoredContext { latest })
+  expect (bytes.try_decode<StoredContext<Text>>(context) is not none)
+    == (is_counted and (gaps is none or held.is_empty()))
+}
+
+test "gaps in a store's row and in a register's own bytes are never taken for each other" {
+  var note = sample()
+  note.write("b", note.save("b", Context.empty(), "t").context, "tea")
+  expect bytes.try_decode<Note>(bytes.encode(note.to_stored())) is none
+  expect bytes.try_decode<StoredRegister<Text, Text>>(bytes.encode(note)) is none
 }

@@ -189,6 +189,8 @@ fn World.expect_covers(self, context: Context<Int>, writes: Set<Write>) {
   expect json.encode(context) == json.encode(StoredContext { latest })
   expect json.decode<Context<Int>>(json.encode(context)) == context
   expect bytes.try_decode<Context<Int>>(bytes.encode(context)) == context
+  expect bytes.try_decode<mvregister.StoredContext<Int>>(bytes.encode(context.to_stored()))?.load()
+    == context
 }
 
 fn expect_agreement(world: World) {
@@ -207,6 +209,8 @@ fn expect_agreement(world: World) {
     expect json.encode(node.register) == json.encode(world.stored(known, node.model.current()))
     expect json.decode<Register<Int, Write>>(json.encode(node.register)) == node.register
     expect bytes.try_decode<Register<Int, Write>>(bytes.encode(node.register)) == node.register
+    row = bytes.encode(node.register.to_stored())
+    expect bytes.try_decode<mvregister.StoredRegister<Int, Write>>(row)?.load() == node.register
     expect node.model.current().is_empty() == node.model.received.is_empty()
     for other in world.nodes {
       if node.model.received == other.model.received { expect node.register == other.register }
