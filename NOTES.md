@@ -39,6 +39,8 @@
 12. Replicas are upgraded one at a time, so the version from before saves reads all that's written
     by a program that makes no kind of save, and is given nothing that came from one.
 13. A change to my saved value type is checked inside a register as it is inside a list.
+14. I can keep registers in a server's store, and upgrading this package never loses or misreads one
+    that I stored.
 
 A save is a write, and a save if changed is a save. If it's skipped, the equal value stands for the
 one that it would have stored. Rules 1 to 3, 8 and 9 depend on each replica having its own

@@ -117,6 +117,48 @@ save. So:
   such as the other side of a conflict, or a later draft that went to another replica.
 - **Values are compared by `==`.** So -0.0 is no change from 0.0, and a NaN is always stored.
 
+## In a server's store
+Stet's store can't keep a `Register`, a `Context` or a `Reading` itself. Make the row, or its field, a
+`StoredRegister`, a `StoredContext` or a `StoredReading`. `to_stored()` makes one, with or without
+gaps, and `load()` gives back the original. Each makes a copy.
+
+```stet
+import local/mvregister { Context, Register, StoredRegister }
+import server/store
+
+type State { notes: store.Table<Text, StoredRegister<Text, Text>> = store.Table() }
+State is store.Tables
+
+// A server calls this inside `database.write`, so that no other write comes between its steps.
+fn write_note(edit state: State, key: Text, context: Context<Text>, text: Text) {
+  var note = state.notes.get(key)?.load() else Register.new()
+  note.write("server", context, text)
+  state.notes.put(key, note.to_stored())
+}
+
+fn main() {
+  var state = State {}
+  for text in ["tea", "milk"] { write_note(edit state, "k", Context.empty(), text) }
+  note = state.notes.get("k")?.load() else Register.new()
+  Console.print(note.read().values.join(", "))  // tea, milk
+}
+```
+
+R and V have to be types that the store can keep. The stored types have no JSON, and their bytes
+aren't a register's, so send other replicas and clients what `load()` returns.
+
+**To upgrade a table from before saves,** add this version, change the types as above, and tell
+`stet accept` which has taken the place of which. Give one command just the words for your tables.
+Stet checks that every old row can be read, and the rows then open as they are.
+
+| The store has | Words for `stet accept` |
+|-|-|
+| Registers | `Register=StoredRegister Entry=StoredEntry` |
+| Contexts | `Context=StoredContext Dot=StoredCovered` |
+| Readings | `Reading=StoredReading`, and those for contexts |
+
+Take a backup first, since the older server may refuse the store once the new one has written to it.
+
 ## What you have to do
 - **Upgrade every replica before any editor makes either kind of save.** You can upgrade them one at
   a time. The version from before `save` rejects a register or a context that has gaps, and even a

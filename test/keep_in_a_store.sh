@@ -12,6 +12,11 @@ cd app
 stet add "$package" local/mvregister > /dev/null
 export DATA="$work/data"
 
+# First, the example in README.md.
+awk '/^```/ { inside = $0 == "```stet" && ++count == 4; next } inside' "$package/README.md" \
+  > src/main.stet
+test "$(stet run src/main.stet)" = 'tea, milk'
+
 cat > src/main.stet <<'END'
 import json
 import local/mvregister { Context, Register, StoredContext, StoredReading, StoredRegister }
