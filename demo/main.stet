@@ -1,7 +1,7 @@
 // A notes app on two devices, which edit a shopping list while they're offline, and then save as
 // someone types. Each device keeps one register for the note, and a key-value store would keep one
 // for each key.
-import json
+import json { Json }
 import mvregister { Context, Register }
 
 // Devices are identified by name, and the note is a list of items.
@@ -13,9 +13,10 @@ fn show(heading: Str, note: Note) {
 }
 
 // Any transport will do, even one that loses, repeats or reorders its messages.
-fn send(from: Note, edit to: Note) {
-  message = json.encode(from)
-  to.merge(json.decode<Note>(message))
+fn send(from: Note, edit to: Note) { receive(json.encode(from), edit to) }
+
+fn receive<V: Owned + Json>(message: Str, edit to: Register<Text, V>) {
+  to.merge(json.decode<Register<Text, V>>(message))
 }
 
 fn every_item(versions: [List<Text>]) -> List<Text> { Set.of(versions.flatten()).keys() }

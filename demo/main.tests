@@ -20,3 +20,26 @@ test "the offline edits conflict until they're combined, and saves spare a new o
     "  bread, milk",
   ]
 }
+
+// The value in two versions of an app. Replicas "a" and "c" run the newer one, and "b" the older.
+data Task is Json { text: Text, due: Int? = none }
+data OlderTask is Json { text: Text }
+
+const whole = `{"entries":[{"replica":"a","counter":1,"values":[{"text":"tea","due":5}]}]}`
+
+fn written_at_a(due: Int?) -> Register<Text, Task> {
+  var a = Register<Text, Task>.new()
+  a.write("a", Context.empty(), Task { text: "tea", due })
+  a
+}
+
+test "an older app refuses a value that it can't keep whole, so the others still agree" {
+  var a = written_at_a(5), b = Register<Text, OlderTask>.new(), c = Register<Text, Task>.new()
+  expect receive(json.encode(a), edit b) fails json.Error { .. }
+  receive(json.encode(b), edit c)
+  expect b == Register.new() and c == Register.new()
+
+  receive(json.encode(a), edit c)
+  receive(json.encode(c), edit a)
+  expect json.encode(a) == whole and json.encode(c) == whole
+}
