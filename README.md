@@ -171,6 +171,17 @@ Take a backup first, since the older server may refuse the store once the new on
   needs a new identifier. `write` fails with `:context_ahead` if the context has seen writes by this
   replica that its register hasn't, but it can't detect every rollback. After one that it misses,
   replicas can disagree however often they merge, and a value can be lost without warning.
+- **Have each replica keep every value whole, or refuse the message.** `json.decode` skips a field
+  that it doesn't know, so an older version of your app would pass on only part of a newer one's
+  value. Replicas then disagree however often they merge, with no error. Do one of these, both for
+  messages and for what the replica stores:
+  - *To refuse,* read with `json.decode_strict`, as the demo does, or from bytes. Report the error
+    and merge nothing. That replica falls behind until it's upgraded. Neither reader notices a field
+    that your type lists as `removed`, nor does JSON's notice an F64 that it rounds to an F32.
+  - *To keep values whole,* give each record in them a field
+    `rest: json.Unknown = json.Unknown.empty()`, or a `bytes.Unknown` if you sync by bytes. A replica
+    that only passes JSON on can use `json.RawJson` as V. A store can't keep a `json.Unknown`, so
+    there make V a `json.AsText` of your type.
 - **Write with the context of the values that your user saw.** To write again, use `save`, or read
   again and show what comes back. Using a context twice keeps both values.
 - **Use a context only with the key that it was read from.** Contexts and merged registers are

@@ -15,8 +15,10 @@ fn show(heading: Str, note: Note) {
 // Any transport will do, even one that loses, repeats or reorders its messages.
 fn send(from: Note, edit to: Note) { receive(json.encode(from), edit to) }
 
+// A replica has to keep each value whole or refuse the message. `json.decode` would skip a field
+// that a newer version of the app had added, and no merge would bring it back.
 fn receive<V: Owned + Json>(message: Str, edit to: Register<Text, V>) {
-  to.merge(json.decode<Register<Text, V>>(message))
+  to.merge(json.decode_strict<Register<Text, V>>(message))
 }
 
 fn every_item(versions: [List<Text>]) -> List<Text> { Set.of(versions.flatten()).keys() }

@@ -43,3 +43,28 @@ test "an older app refuses a value that it can't keep whole, so the others still
   receive(json.encode(c), edit a)
   expect json.encode(a) == whole and json.encode(c) == whole
 }
+
+test "it accepts one that has nothing new" {
+  var b = Register<Text, OlderTask>.new()
+  receive(json.encode(written_at_a(none)), edit b)
+  expect b.read().values == [OlderTask { text: "tea" }]
+}
+
+data OpenTask is Json { text: Text, rest: json.Unknown = json.Unknown.empty() }
+
+fn expect_whole_through<V: Owned + Json>() {
+  var a = written_at_a(5), b = Register<Text, V>.new(), c = Register<Text, Task>.new()
+  receive(json.encode(a), edit b)
+  receive(json.encode(b), edit c)
+  expect json.encode(c) == whole
+
+  receive(json.encode(a), edit c)
+  receive(json.encode(c), edit a)
+  expect json.encode(a) == whole and json.encode(c) == whole
+}
+
+test "an older app that keeps what it doesn't know passes the whole value on" {
+  expect_whole_through<OpenTask>()
+  expect_whole_through<json.AsText<OpenTask>>()
+  expect_whole_through<json.RawJson>()
+}

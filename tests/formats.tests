@@ -148,3 +148,23 @@ test "gaps in a store's row and in a register's own bytes are never taken for ea
   expect bytes.try_decode<Note>(bytes.encode(note.to_stored())) is none
   expect bytes.try_decode<StoredRegister<Text, Text>>(bytes.encode(note)) is none
 }
+
+// A value, and what older versions of its app might have had. demo/main.tests syncs them by JSON.
+data Task is bytes.Bytes, json.Json { text: Text, due: Int? = none }
+data OlderTask is bytes.Bytes { text: Text }
+data KeepsBytes is bytes.Bytes { text: Text, rest: bytes.Unknown = bytes.Unknown.empty() }
+data KeepsJson is json.Json { text: Text, rest: json.Unknown = json.Unknown.empty() }
+
+test "in bytes, an older app refuses a newer one's value or keeps it whole" {
+  var newer = Register<Text, Task>.new()
+  newer.write("a", Context.empty(), Task { text: "tea", due: 5 })
+  message = bytes.encode(newer)
+  expect bytes.try_decode<Register<Text, OlderTask>>(message) is none
+  expect bytes.try_decode<Register<Text, KeepsBytes>>(message) is some(kept)
+    and bytes.encode(kept) == message
+
+  received = json.decode_strict<Register<Text, json.AsText<KeepsJson>>>(json.encode(newer))
+  row = bytes.encode(received.to_stored())
+  expect bytes.try_decode<StoredRegister<Text, json.AsText<KeepsJson>>>(row) is some(stored)
+    and json.encode(stored.load()) == json.encode(newer)
+}
