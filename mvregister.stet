@@ -94,8 +94,21 @@ fn Entry.merge(edit self, take other: Entry<R, V>) {
 
   if @counter is :up_to(_) and other.counter is :up_to(_) {
     @merge_without_gaps(other)
-  } else {
+  } else if not @has_replaced_all(other.counter) {
     self = merged_with_gaps(@take_out(), other)
+  }
+}
+
+// Whether all of these writes are known to be replaced. A large entry makes this no slower.
+fn Entry.has_replaced_all(self, writes: Tally) -> Bool {
+  claim result == every number: Counter {
+    if writes.includes(number) { @has_replaced(number) }
+  }
+
+  prove writes.includes(writes.last())
+  writes.is_within(@counter) and match @counter {
+    :up_to(last) => writes.last() <= last - @values.size
+    :gapped(gaps) => not writes.has_any(gaps.held)
   }
 }
 

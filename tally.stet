@@ -139,7 +139,20 @@ pub fn Tally.is_within(self, other: Tally) -> Bool {
     if @includes(number) { other.includes(number) }
   }
 
-  @last() <= other.last() and other.missing().all(number => not @has(number))
+  @last() <= other.last() and not @has_any(other.missing())
+}
+
+// However many numbers there are, this only goes past those that the tally lists as missing.
+internal fn Tally.has_any(self, numbers: [Counter]) -> Bool {
+  proved require is_rising(numbers)
+  claim result == any number in numbers { @includes(number) }
+
+  for number in numbers {
+    if number > @last() { return false }
+    if @has(number) { return true }
+  }
+
+  false
 }
 
 // The same writes, as a context has them.

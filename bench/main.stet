@@ -34,6 +34,17 @@ fn from_one_old_context(writes: Int) -> Numbers {
   register
 }
 
+// The same, after an editor's second save has left a gap.
+fn beside_a_gap(writes: Int) -> Numbers {
+  var register = from_one_old_context(0)
+  seen = register.read().context
+  register.write(0, seen, 0)
+  draft = register.save(0, Context.empty(), 0)
+  register.write(0, draft.context, 0)
+  for value in 0..writes { register.write(0, seen, value) }
+  register
+}
+
 // Each write leaves the other client's value, so a conflict of two keeps shrinking and growing.
 fn two_stale_clients(writes: Int) -> Numbers {
   var register = Numbers.new(), contexts: List<Context<Int>> = [Context.empty(), Context.empty()]
@@ -87,6 +98,8 @@ fn main() {
     register
   })
 
+  timed("1M writes from one old context, beside a gap", () => beside_a_gap(million))
+  timed("the same, and then stored and loaded", () => beside_a_gap(million).to_stored().load())
   timed("1M replicas, merged, decoded and resolved", () => {
     var register = alternate_replicas(0, million / 2)
     register.merge(alternate_replicas(1, million / 2))
