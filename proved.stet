@@ -272,6 +272,15 @@ pub fn read_copies(note: Note) -> Reading<Text, Text> {
   note.read_as(value => copy value)
 }
 
+// An importer's own claim has ours proved again for its types, and these two kinds need extra steps.
+pub fn merge_unusual_types(
+  edit marks: Register<Text, ()>,
+  edit by_path: Register<(List<Text>, Int), Text>,
+) {
+  marks.merge(copy marks)
+  by_path.merge(copy by_path)
+}
+
 // A tally's bytes are the only ones that are written by hand. Without gaps they're just a number's,
 // as they were before saves. With gaps they're a byte string, which holds the record of those.
 spec fn spells_tally(saved: [u8], tally: Tally) -> Bool {
