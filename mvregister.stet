@@ -13,7 +13,7 @@ must only panic explicitly
 
 import bytes { Bytes }
 import json { Json }
-import ./tally { Gaps, Tally, is_listed, is_rising, same_numbers, same_tally }
+import ./tally { Gaps, Tally, holds_last_few, is_listed, is_rising, same_numbers, same_tally }
 
 // A replica's first write is number 1.
 pub type Counter = Int where it >= 1
@@ -212,6 +212,10 @@ fn Entry.of(take replica: R, take counter: Tally, take writes: List<Numbered<V>>
   claim identical(result.replica, old replica) and identical(result.counter, old counter)
   claim is_listing_of(old writes, result)
 
+  proof {
+    if counter is :up_to(last) { holds_last_few(last, writes.map(write => write.number)) }
+  }
+
   var values = List<V>()
   for done, write in take writes {
     invariant values.size == done
@@ -248,7 +252,11 @@ fn Entry.numbers(self) -> List<Counter> {
   claim every number: Counter { result.has(number) == (@value_of(number) is not none) }
 
   match @counter {
-    :up_to(last) => List.filled_by(@values.size, at => last - @values.size + at + 1)
+    :up_to(last) => {
+      numbers = List<Counter>.filled_by(@values.size, at => last - @values.size + at + 1)
+      proof holds_last_few(last, numbers)
+      numbers
+    }
     :gapped(gaps) => copy gaps.held
   }
 }
@@ -834,6 +842,7 @@ fn add_sorted<R: Key + Ordered + Copy + Owned, V: Owned>(
   // With the second requirement, this shows that no replica ends up listed twice.
   prove every entry in entries { entry_of(entries, entry.replica) is not none }
   entries.append(newcomers)
+  proof replicas_can_be_sorted(entries)
   entries.sort_with((a, b) => a.replica < b.replica)
 }
 

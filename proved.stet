@@ -272,7 +272,8 @@ pub fn read_copies(note: Note) -> Reading<Text, Text> {
   note.read_as(value => copy value)
 }
 
-// An importer's own claim has ours proved again for its types, and these two kinds need extra steps.
+// An importer's own claim has ours proved again for its types, and these two kinds need extra
+// steps.
 pub fn merge_unusual_types(
   edit marks: Register<Text, ()>,
   edit by_path: Register<(List<Text>, Int), Text>,

@@ -7,6 +7,25 @@ proof fn neighbors_order_all<R: Key + Ordered + Copy + Owned, V: Owned>(entries:
   claim is_ascending(entries)
 }
 
+// For an identifier such as a list of texts beside a number, the prover needs this on its own.
+proof fn replicas_can_be_sorted<R: Key + Ordered + Copy + Owned, V: Owned>(entries: [Entry<R, V>]) {
+  claim is_strict_weak_order(entries, (a, b) => a.replica < b.replica)
+
+  prove every a in entries {
+    every b in entries {
+      every c in entries {
+        not a.replica < c.replica or a.replica < b.replica or b.replica < c.replica
+      }
+    }
+  } by {
+    order_is_total(a.replica, b.replica, c.replica)
+  }
+}
+
+proof fn order_is_total<R: Key + Ordered + Copy + Owned>(a: R, b: R, c: R) {
+  claim if a < c { a < b or b < c }
+}
+
 proof fn every_value_has_a_dot<R: Key + Ordered + Copy + Owned, V: Owned>(
   register: Register<R, V>,
 ) {

@@ -27,3 +27,16 @@ pub proof fn same_tally(a: Tally, b: Tally, held: [Counter]) {
 
   same_numbers(a.missing(), b.missing())
 }
+
+// Without gaps, each of the last few writes is held. The prover usually sees that from their
+// values, but not if those hold no data.
+pub proof fn holds_last_few(last: Counter, numbers: [Counter]) {
+  require Tally.up_to(last).holds(numbers)
+  claim every number: Counter {
+    if last - numbers.size < number <= last { numbers.has(number) }
+  } by {
+    if last - numbers.size < number <= last {
+      prove numbers[number - (last - numbers.size) - 1] == number
+    }
+  }
+}
