@@ -1,20 +1,7 @@
 # Notes
 
 ## Open questions about the spec
-- **Should a save if changed be skipped for every equal value?** The ticket says so, but on two
-  kinds of input that breaks rules below which it doesn't name. There they win, and it's stored.
-  - *The context doesn't cover the equal value.* Ann and Bo each type "tea", unseen by the other. If
-    Bo's were skipped they'd share one write, and either one's next save would discard the other's
-    value (rules 1 and 8). So a client that doesn't hand its context back is stored every time.
-  - *The context also covers another write that this copy doesn't know to be replaced.* Ann reads
-    "tea" and "milk" and sends "tea", or she goes back from "coffee" to "tea" at a replica that
-    "coffee" hasn't reached. A skip would leave "milk" or "coffee" current (rules 2 and 9).
-- **Is more of the proof about bytes worth weaker checks in programs that import this?** No derived
-  encoding gives the stored bytes, so a counter's are written by hand, and Stet's proof of the list
-  around it then doesn't apply. A small trial suggests that the prover could follow a hand-written
-  list too. But that hides the value's type from `stet check`, which then stops even a new optional
-  field until the importer vouches for it unchecked. The ticket doesn't call for that, so here the
-  lists stay derived.
+None.
 
 ## Rules that must always hold
 1. My value is never discarded unless a later write has seen it, even if someone else writes from
@@ -41,6 +28,8 @@
 13. A change to my saved value type is checked inside a register as it is inside a list.
 14. I can keep registers in a server's store, and upgrading this package never loses or misreads one
     that I stored.
+15. A save if changed is skipped only when the equal value is all that it would replace.
+16. The checks in an importing program matter more than further proof about bytes.
 
 A save is a write, and a save if changed is a save. If it's skipped, the equal value stands for the
 one that it would have stored. Rules 1 to 3, 8 and 9 depend on each replica having its own
@@ -60,8 +49,8 @@ message, and on each context coming from a read or a save of the same register.
 - A save if changed is refused at a replica whose counter is used up, even if it would be skipped.
 - It compares values by `==`. A NaN is equal to nothing, so rule 11 doesn't cover a value with one.
 - Contexts that cover the same writes are equal, whether they came from a read or a save.
-- A register or a context is a little longer while it has a gap. So as editors save, its size can go
-  up and down by that much, but it doesn't go on growing.
+- While a register or a context has a gap, it lists a number for each write that's missing or held.
+  So as editors save, its size can go up and down by that much, but it doesn't go on growing.
 - What the version from before saves stored still loads, and a program that never saves still writes
   the same JSON and bytes.
 - Equal values from separate writes are both kept, and both are shown.

@@ -80,6 +80,9 @@ the same replica. Like any context, it can go to a write or a save at any replic
   earlier one is shown when it arrives, unless it has been replaced. Until then no read, resolve or
   save there covers it, and `others` doesn't count it.
 - **A replica may drop a value that it's told was replaced before the replacement reaches it.**
+- **A gap stays for good if the only replica that had those writes is lost.** Registers and their
+  contexts then keep a number for each missing write, about 4 KB of JSON for a thousand, and no call
+  drops them.
 
 Where there's such a gap, a counter lists the writes that are `missing`, and the number of each
 value that's `held`. The writes that were replaced take no room, however many saves there have been:
@@ -163,9 +166,17 @@ Take a backup first, since the older server may refuse the store once the new on
 - **Upgrade every replica before any editor makes either kind of save.** You can upgrade them one at
   a time. The version from before `save` rejects a register or a context that has gaps, and even a
   skipped save's context can. All that it stored still loads, and until someone saves, both versions
-  write the same JSON and bytes. If your project has recorded that version's types in saved/,
-  `stet check` asks you to confirm that once. Give one `stet accept` the words that it prints for
-  `Entry:same`, `Dot=Covered` and `Covered:same`, and then `saved:same` too if it asks for that.
+  write the same JSON and bytes.
+- **If your project has recorded its types in saved/, accept an upgrade of this package by itself,**
+  with no change to your own types, since `:same` checks nothing. The words for a store are above.
+  - For other data from before saves, give one `stet accept` the words that it prints for
+    `Entry:same`, `Dot=Covered` and `Covered:same`, and then `saved:same` too if it asks for that.
+  - From a version that had `save` but no `to_stored`, it asks for `saved:same` once. The formats
+    haven't changed, but Stet then won't start an earlier release on your data, so take a backup.
+
+  From then on, a change to R or V is checked inside a register as it is inside a list.
+- **Never change the order of identifiers once registers are stored,** as by swapping two fields of
+  R. Registers and contexts list their replicas in order, and can't be read in any other.
 - **Give each replica its own identifier, and never write from a rolled-back state.** Store a write
   before you let anyone read or merge it. A replica that loses its data or is restored from a backup
   needs a new identifier. `write` fails with `:context_ahead` if the context has seen writes by this
@@ -227,8 +238,10 @@ replica says which of them it has seen.
   the same number. A rollback or a shared identifier can do that.
 - A register or a context lists each replica once, and no index or counter goes out of range.
 - A register, a context or a reading that's written as JSON reads back as it was.
-- In bytes, only a counter is proved to read back, with or without gaps. One without gaps is written
-  as a plain number. That a whole register, context or reading reads back is only tested.
+- So does one that goes through `to_stored`, `bytes.encode` and `load`. That the store itself keeps
+  it is only tested.
+- Of their own bytes, only a counter is proved to read back, with or without gaps. One without gaps
+  is written as a plain number. That a whole register, context or reading reads back is only tested.
 
 **Of whole histories,** in which each replica has its own identifier and is never rolled back, and
 each context is empty or comes from a read or a save. There may be any number of replicas and
@@ -255,6 +268,9 @@ that its context covers.
   `view` functions in this project. The code is the same for others, but it relies on your type's
   `==` and formats. A value that holds a NaN is stored every time it's sent, a change that `==`
   ignores (such as a Map's order) is skipped, and a register reads back only if its values do.
+- Your release doesn't repeat them, unless you have a claim on code that uses this package. Then it
+  proves those that it relies on for your own types, and a proof may not be found for every type.
+  slow/release_with_a_claim.sh tries the hardest that we know of.
 - They're about calls that return, so they assume that memory doesn't run out.
 - They limit the number of counters and values, but not a counter's list of gaps. So it's only
   tested that saving for ever makes nothing grow.
@@ -266,7 +282,7 @@ that its context covers.
 - That a whole register, context or reading reads back from bytes, even one without gaps. The part
   that isn't proved is Stet's own code for the lists and records around the counters, with the
   identifiers and values in them. Stet proves that code only for types that have no hand-written
-  part, so it doesn't apply here or in a claim of yours. NOTES.md has the cost of going further.
+  part, so it doesn't apply here or in a claim of yours.
 - That a program which makes no kind of save reads and writes the same JSON and bytes as before.
 - That the JSON of a register or a context holds nothing but its counters, the surviving values, and
   a number for each write that's current as far as it knows. That saving doesn't make it grow is
@@ -276,8 +292,12 @@ that its context covers.
   test of values that can't be copied, and one that a float is refused as an identifier.
 - That `resolve` calls `combine` just once, and only if there's a conflict.
 - That a program which adds this package can be released, even under `must not panic`. A script
-  releases the first two examples above, and a program that makes every call. None of those uses
-  Stet's store, which at present refuses a table of registers (see REVIEWS.md).
+  releases the first two examples above, and a program that makes every call, whose release has to
+  need none of the package's claims.
+- That a store keeps the stored types over a restart, and opens tables of them from before saves.
+- That a change to a saved R or V passes or is refused as it is inside a list.
+- That an older version of an app refuses a value or keeps it whole, in the ways given above.
+- That writes from one old context don't slow down as values pile up.
 
 ## What's checked at run time
 Decoding checks that replicas are in order, and that counters are positive and cover their values.
@@ -294,3 +314,6 @@ A save takes about m log m steps more for the m values that are current as far a
 and so does a write or a merge where there are gaps. A million saves by two editors take 0.15 s, and
 with a thousand editors whose drafts all conflict, a save takes 6 µs. A skipped one takes about as
 long with two editors, and twice as long with a thousand.
+
+But a write whose context covers only what its copy knows to be replaced doesn't slow down as values
+pile up. A million from one old context take 40 ms, with or without a gap.
