@@ -105,7 +105,6 @@ fn Entry.has_replaced_all(self, writes: Tally) -> Bool {
     if writes.includes(number) { @has_replaced(number) }
   }
 
-  prove writes.includes(writes.last())
   writes.is_within(@counter) and match @counter {
     :up_to(last) => writes.last() <= last - @values.size
     :gapped(gaps) => not writes.has_any(gaps.held)
@@ -165,6 +164,7 @@ fn merged_with_gaps<R: Key + Ordered + Copy + Owned, V: Owned>(
     identical(a.value_of(write.number), some(write.value)) and not b.has_replaced(write.number)
   }
 
+  // Those of theirs are as they hold them.
   prove every write in unseen {
     identical(b.value_of(write.number), some(write.value)) and not a.counter.includes(write.number)
   }
@@ -842,6 +842,8 @@ fn add_sorted<R: Key + Ordered + Copy + Owned, V: Owned>(
   // With the second requirement, this shows that no replica ends up listed twice.
   prove every entry in entries { entry_of(entries, entry.replica) is not none }
   entries.append(newcomers)
+
+  // An importer needs this step, since it doesn't get the proofs that are saved here.
   proof replicas_can_be_sorted(entries)
   entries.sort_with((a, b) => a.replica < b.replica)
 }
