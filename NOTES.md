@@ -33,8 +33,8 @@ None.
 
 A save is a write, and a save if changed is a save. If it's skipped, the equal value stands for the
 one that it would have stored. Rules 1 to 3, 8 and 9 depend on each replica having its own
-identifier and never writing from a rolled-back state, on its keeping each value whole or refusing the
-message, and on each context coming from a read or a save of the same register.
+identifier and never writing from a rolled-back state, on its keeping each value whole or refusing
+the message, and on each context coming from a read or a save of the same register.
 
 ## Other rules that a user would notice
 - A write whose context is ahead of its replica is refused. It's ahead if it covers any write by

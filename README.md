@@ -121,8 +121,8 @@ save. So:
 - **Values are compared by `==`.** So -0.0 is no change from 0.0, and a NaN is always stored.
 
 ## In a server's store
-Stet's store can't keep a `Register`, a `Context` or a `Reading` itself. Make the row, or its field, a
-`StoredRegister`, a `StoredContext` or a `StoredReading`. `to_stored()` makes one, with or without
+Stet's store can't keep a `Register`, a `Context` or a `Reading` itself. Make the row, or its field,
+a `StoredRegister`, a `StoredContext` or a `StoredReading`. `to_stored()` makes one, with or without
 gaps, and `load()` gives back the original. Each makes a copy.
 
 ```stet
