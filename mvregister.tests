@@ -64,6 +64,21 @@ test "a replica's counter never wraps around" {
   expect note == before and note.read().values == ["last"]
 }
 
+test "each refusal says why" {
+  ahead = json.decode<Context<Text>>(`{"latest":[{"replica":"a","counter":1}]}`)
+  var note = Note.new()
+  expect note.write("a", ahead, "tea") fails :context_ahead
+  expect "{WriteError.context_ahead}"
+    == "the context has seen writes by this replica that its register hasn't"
+
+  note =
+    json.decode<Note>(`{"entries":[{"replica":"a","counter":9223372036854775807,"values":[]}]}`)
+
+  expect note.write("a", Context.empty(), "tea") fails :counter_exhausted
+  expect "{WriteError.counter_exhausted}"
+    == "this replica can't number any more writes to the register"
+}
+
 // With plain version vectors, these two clients would add a value with every write.
 test "two clients who take turns from stale contexts leave two values and one entry" {
   var register = Register<Text, Int>.new()
@@ -123,6 +138,19 @@ test "one merge can drop a replica's old value, keep another and add a new one" 
   a.write("a", seen, "cocoa")
   b.merge(a)
   expect b.read().values == ["coffee", "cocoa"]
+}
+
+test "copies that wrongly share an identifier merge with no error, and a value can be lost" {
+  var first = written_at("a", "tea"), second = written_at("a", "milk")
+  first.merge(second)
+  second.merge(first)
+  expect first.read().values == ["tea"] and second.read().values == ["milk"]
+
+  first.write("b", first.read().context, "cocoa")
+  second.merge(first)
+  expect json.encode(each(first, second))
+    == `{"entries":[{"replica":"a","counter":1,"values":[]},`
+      + `{"replica":"b","counter":1,"values":["cocoa"]}]}`
 }
 
 fn conflict() -> Note {

@@ -38,6 +38,22 @@ test "a program that never saves reads and writes the bytes that it always has" 
   expect_stored_as<List<Note>>([sample(), Note.new()], "a201abed" + entries + "60")
 }
 
+test "a register and a context with gaps keep their bytes, and so do their rows in a store" {
+  var note = Note.new()
+  note.write("a", Context.empty(), "milk")
+  draft = note.save("a", Context.empty(), "t")
+  context = note.save("a", draft.context, "tea").context
+  expect_stored_as(note, "81abeda1038f427c78e8904c830fa0f3b4f8bb420103400362446d696c6b437465614161")
+  expect_stored_as(context, "813603a1028f42e8904b830fa0f3b4f8bb404101034161")
+
+  expect_stored_as(
+    note.to_stored(),
+    "81abeda1049e228f427c78e890830fa0f3b4f8bb42010340030362446d696c6b437465614161",
+  )
+  expect_stored_as(context.to_stored(), "813603a1039e228f42e890830fa0f3b4f8bb40410103034161")
+  expect note.to_stored().load() == note and context.to_stored().load() == context
+}
+
 test "the JSON from before saves still loads" {
   register = `{"entries":[{"replica":"a","counter":1,"values":[]},`
     + `{"replica":"b","counter":2,"values":["coffee","cocoa"]}]}`

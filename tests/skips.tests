@@ -137,3 +137,22 @@ test "values are compared by ==, so zero's sign is no change, and a NaN always i
   nan = register.save_if_changed(1, zero.context, 0.0 / 0.0)
   expect register.save_if_changed(1, nan.context, 0.0 / 0.0).is_stored
 }
+
+test "a deletion conflicts, is stored and is skipped like any other value" {
+  var a = Register<Text, Text?>.new(), b = Register<Text, Text?>.new()
+  a.write("a", Context.empty(), "tea")
+  b.merge(a)
+  a.write("a", a.read().context, none)
+  b.write("b", b.read().context, "milk")
+  a.merge(b)
+  expect json.encode(a)
+    == `{"entries":[{"replica":"a","counter":2,"values":[null]},`
+      + `{"replica":"b","counter":1,"values":["milk"]}]}`
+
+  sent = a.save_if_changed("a", a.read().context, none)
+  expect sent.is_stored and sent.others == 0
+  expect not a.save_if_changed("a", sent.context, none).is_stored
+  expect json.encode(a)
+    == `{"entries":[{"replica":"a","counter":3,"values":[null]},`
+      + `{"replica":"b","counter":1,"values":[]}]}`
+}
