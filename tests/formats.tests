@@ -3,8 +3,7 @@ import bytes
 import codec
 import json
 import mvregister { Context, Reading, Register, StoredContext, StoredRegister }
-
-type Note = Register<Text, Text>
+import ./helpers { Note }
 
 fn sample() -> Note {
   var a = Note.new(), b = Note.new()

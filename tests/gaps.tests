@@ -1,19 +1,7 @@
 // Registers and contexts that leave out some of a replica's writes.
 import json
-import mvregister { Context, Register }
-
-type Note = Register<Text, Text>
-
-// A register with one entry, for replica "a".
-fn note_with(counter: Str, values: Str) -> Note {
-  json.decode<Note>(
-    `{"entries":[{"replica":"a","counter":` + counter + `,"values":` + values + "}]}"
-  )
-}
-
-fn context_with(counter: Str) -> Context<Text> {
-  json.decode<Context<Text>>(`{"latest":[{"replica":"a","counter":` + counter + "}]}")
-}
+import mvregister { Context }
+import ./helpers { context_with, note_with }
 
 test "a write keeps the values that its context leaves out" {
   var note = note_with("4", `["1","2","3","4"]`)

@@ -2,17 +2,7 @@
 import bytes
 import json
 import mvregister { Context, Register }
-
-type Note = Register<Text, Text>
-
-data Editor { context: Context<Text> = Context.empty() }
-
-// Returns the number of other values.
-fn Editor.save(edit self, edit note: Note, replica: Str, value: Str) -> ignorable Int {
-  saved = note.save(replica, @context, value)
-  @context = saved.context
-  saved.others
-}
+import ./helpers { Editor, Note, context_of, note_of, note_with }
 
 test "twenty saves leave one draft, and the edit that arrived meanwhile" {
   var laptop = Note.new(), phone = Note.new()
@@ -106,15 +96,12 @@ test "a save spares a resolution, and a context that's used twice keeps both val
 }
 
 test "a register from before saves refuses a context that's ahead, and takes other saves" {
-  stored = `{"entries":[{"replica":"a","counter":1,"values":[]},`
-    + `{"replica":"b","counter":2,"values":["coffee","cocoa"]}]}`
-  var note = json.decode<Note>(stored)
-  ahead = json.decode<Context<Text>>(`{"latest":[{"replica":"b","counter":3}]}`)
-  expect note.save("b", ahead, "water") fails :context_ahead
-  expect json.encode(note) == stored
+  before = note_of([("a", "1", "[]"), ("b", "2", `["coffee","cocoa"]`)])
+  var note = copy before
+  expect note.save("b", context_of([("b", "3")]), "water") fails :context_ahead
+  expect note == before
 
-  token = `{"latest":[{"replica":"a","counter":1},{"replica":"b","counter":1}]}`
-  var editor = Editor { context: json.decode<Context<Text>>(token) }
+  var editor = Editor { context: context_of([("a", "1"), ("b", "1")]) }
   expect editor.save(edit note, "b", "water") == 1
   expect note.read().values == ["cocoa", "water"]
   editor.save(edit note, "b", "juice")
@@ -122,8 +109,7 @@ test "a register from before saves refuses a context that's ahead, and takes oth
 }
 
 test "a save is refused once its replica's counter is used up" {
-  stored = `{"entries":[{"replica":"a","counter":9223372036854775806,"values":["tea"]}]}`
-  var note = json.decode<Note>(stored), editor = Editor {}
+  var note = note_with("9223372036854775806", `["tea"]`), editor = Editor {}
   expect editor.save(edit note, "a", "last") == 1
   before = copy note
   expect editor.save(edit note, "a", "too many") fails :counter_exhausted

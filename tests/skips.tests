@@ -1,21 +1,7 @@
-// Editors who send their value on a timer. To send one is to save it if changed.
+// Editors who send their value on a timer.
 import json
 import mvregister { Context, Register }
-
-type Note = Register<Text, Text>
-
-// Each has the number of other values.
-type Answer = stored(Int) | skipped(Int)
-
-data Editor { context: Context<Text> = Context.empty() }
-
-fn Editor.send(edit self, edit note: Note, replica: Str, value: Str) -> ignorable Answer {
-  before = copy note
-  sent = note.save_if_changed(replica, @context, value)
-  expect sent.is_stored == (note != before)
-  @context = sent.context
-  if sent.is_stored { :stored(sent.others) } else { :skipped(sent.others) }
-}
+import ./helpers { Editor, Note, context_of, note_of, note_with }
 
 fn after_tea() -> (Note, Editor) {
   var a = Note.new(), editor = Editor {}
@@ -26,14 +12,14 @@ fn after_tea() -> (Note, Editor) {
 test "a value that's sent again and again is stored once" {
   var (a, editor) = after_tea()
   for _ in 0..1000 { expect editor.send(edit a, "a", "tea") == :skipped(0) }
-  expect json.encode(a) == `{"entries":[{"replica":"a","counter":1,"values":["tea"]}]}`
+  expect a == note_with("1", `["tea"]`)
 }
 
 test "going back to an earlier value stores it" {
   var (a, editor) = after_tea()
   expect editor.send(edit a, "a", "coffee") == :stored(0)
   expect editor.send(edit a, "a", "tea") == :stored(0)
-  expect json.encode(a) == `{"entries":[{"replica":"a","counter":3,"values":["tea"]}]}`
+  expect a == note_with("3", `["tea"]`)
 }
 
 test "a skip counts someone else's value, and its context spares it" {
@@ -68,29 +54,26 @@ test "another replica that has the value skips it too, and an ordinary save neve
   expect editor.send(edit b, "b", "tea") == :skipped(0)
   expect b == a
   _ = b.save("b", editor.context, "tea")
-  expect json.encode(b)
-    == `{"entries":[{"replica":"a","counter":1,"values":[]},`
-      + `{"replica":"b","counter":1,"values":["tea"]}]}`
+  expect b == note_of([("a", "1", "[]"), ("b", "1", `["tea"]`)])
 }
 
 test "a context that's ahead is refused, even with an equal value" {
-  stored = `{"entries":[{"replica":"b","counter":2,"values":["cocoa"]}]}`
-  var note = json.decode<Note>(stored)
-  ahead = json.decode<Context<Text>>(`{"latest":[{"replica":"b","counter":3}]}`)
-  expect note.save_if_changed("b", ahead, "cocoa") fails :context_ahead
-  expect json.encode(note) == stored
+  before = note_of([("b", "2", `["cocoa"]`)])
+  var note = copy before
+  expect note.save_if_changed("b", context_of([("b", "3")]), "cocoa") fails :context_ahead
+  expect note == before
 
-  context = json.decode<Context<Text>>(`{"latest":[{"replica":"b","counter":2}]}`)
+  context = context_of([("b", "2")])
   var editor = Editor { context }
   expect editor.send(edit note, "b", "cocoa") == :skipped(0)
   expect editor.context == context
 }
 
 test "a replica whose counter is used up refuses even an equal value" {
-  stored = `{"entries":[{"replica":"a","counter":9223372036854775807,"values":["tea"]}]}`
-  var note = json.decode<Note>(stored), editor = Editor { context: note.read().context }
+  before = note_with("9223372036854775807", `["tea"]`)
+  var note = copy before, editor = Editor { context: note.read().context }
   expect editor.send(edit note, "a", each("tea", "coffee")) fails :counter_exhausted
-  expect json.encode(note) == stored
+  expect note == before
   expect editor.send(edit note, "b", "tea") == :skipped(0)
 }
 
