@@ -2,7 +2,7 @@
 // or counters: it gives every write a name, and remembers whole sets of writes.
 import bytes
 import json
-import mvregister { Context, Register, Saved }
+import mvregister { Context, Register, Saved, StoredContext, StoredRegister }
 import random
 
 type Replica = Int where 0 <= it < 4
@@ -63,6 +63,12 @@ fn World.next_write(edit self, at: Replica) -> Write {
 fn World.value_of(self, write: Write) -> Write { @repeats.get(write) else write }
 fn World.values_of(self, writes: [Write]) -> List<Write> { writes.map(write => @value_of(write)) }
 
+// Tells the model that a replica has accepted a client's write.
+fn World.accept(edit self, write: Write, client: Client, at: Replica) {
+  @nodes[at].model.received.add(write)
+  @nodes[at].model.seen.add_all(@sessions[client].seen)
+}
+
 // The client has saved this write, or been told that it needn't.
 fn World.go_on_from(edit self, write: Write, client: Client, at: Replica, saved: Saved<Int>) {
   model = @nodes[at].model
@@ -87,8 +93,7 @@ fn World.save_if_changed(edit self, client: Client, at: Replica, value: Write) {
     expect sent.is_stored
     write = @next_write(at)
     @repeats[write] = value
-    @nodes[at].model.received.add(write)
-    @nodes[at].model.seen.add_all(session.seen)
+    @accept(write, client, at)
     @go_on_from(write, client, at, saved)
   }
 }
@@ -103,21 +108,13 @@ fn World.run(edit self, step: Step) {
     :write(client, at) => {
       value = @next_write(at)
       @nodes[at].register.write(at, @sessions[client].context, value)
-      @nodes[at].model.received.add(value)
-      @nodes[at].model.seen.add_all(@sessions[client].seen)
+      @accept(value, client, at)
     }
     :save(client, at) => {
       value = @next_write(at)
-      edit node = @nodes[at]
-      session = @sessions[client]
-      saved = node.register.save(at, session.context, value)
-      replaced = copy node.model.seen
-      node.model.received.add(value)
-      node.model.seen.add_all(session.seen)
-      expect saved.others == node.model.current().count(write => write != value)
-
-      seen = Set.of([value]).union(session.seen).union(replaced)
-      @sessions[client] = Session { context: saved.context, seen }
+      saved = @nodes[at].register.save(at, @sessions[client].context, value)
+      @accept(value, client, at)
+      @go_on_from(value, client, at, saved)
     }
     :save_if_changed(client, at, pick) => {
       var choices = @values_of(@nodes[at].model.current() + @writes.last_items(1))
@@ -150,51 +147,65 @@ fn World.run(edit self, step: Step) {
   }
 }
 
-// All that a register or a context should store, for each replica that it knows to have written:
-// the number of the last write, the surviving values, and if it takes more to tell the writes
-// apart, the numbers of those that it lacks and holds.
-data Stored is json.Json { entries: List<StoredEntry> }
-data StoredEntry { replica: Int, counter: StoredCounter, values: List<Write> }
-data StoredContext is json.Json { latest: List<StoredCovered> }
-data StoredCovered { replica: Int, counter: StoredCounter }
+// All that the JSON of a register or a context should have, for each replica that it knows to have
+// written: the number of the last write, the surviving values, and if it takes more to tell the
+// writes apart, the numbers of those that it lacks and holds.
+data RegisterJson is json.Json { entries: List<EntryJson> }
+data EntryJson { replica: Int, counter: TallyJson, values: List<Write> }
+data ContextJson is json.Json { latest: List<CoveredJson> }
+data CoveredJson { replica: Int, counter: TallyJson }
 
-type StoredCounter = plain(Int) | gapped(StoredGaps)
-StoredCounter is json.Json { tag = :untagged }
-data StoredGaps { last: Int, missing: List<Int> = [], held: List<Int> = [] }
-StoredGaps is json.Json { omits_defaults = true }
+type TallyJson = plain(Int) | gapped(GapsJson)
+TallyJson is json.Json { tag = :untagged }
+data GapsJson { last: Int, missing: List<Int> = [], held: List<Int> = [] }
+GapsJson is json.Json { omits_defaults = true }
 
-fn World.stored(self, known: Set<Write>, current: [Write]) -> Stored {
-  var entries = List<StoredEntry>()
+fn World.expected_json(self, known: Set<Write>, current: [Write]) -> RegisterJson {
+  var entries = List<EntryJson>()
   for replica in 0..4 {
     made = @writes.filter(write => write.0 == replica)
     last = (made.find_last_where(write => known.has(write)) else continue) + 1
     values = current.filter(write => write.0 == replica)
-    var gaps = StoredGaps { last }
+    var gaps = GapsJson { last }
     for at, write in made[..last] {
       if not known.has(write) { gaps.missing.push(at + 1) }
       if values.has(write) { gaps.held.push(at + 1) }
     }
 
     is_plain = gaps.missing.is_empty() and made[last - values.size..last] == values
-    counter: StoredCounter = if is_plain { :plain(last) } else { :gapped(gaps) }
-    entries.push(StoredEntry { replica, counter, values: @values_of(values) })
+    counter: TallyJson = if is_plain { :plain(last) } else { :gapped(gaps) }
+    entries.push(EntryJson { replica, counter, values: @values_of(values) })
   }
 
-  Stored { entries }
+  RegisterJson { entries }
 }
 
 fn World.expect_covers(self, context: Context<Int>, writes: Set<Write>) {
-  latest = @stored(writes, []).entries
-    .map(entry => StoredCovered { replica: entry.replica, counter: entry.counter })
-  expect json.encode(context) == json.encode(StoredContext { latest })
+  latest = @expected_json(writes, []).entries
+    .map(entry => CoveredJson { replica: entry.replica, counter: entry.counter })
+  expect json.encode(context) == json.encode(ContextJson { latest })
+}
+
+fn expect_context_reads_back(context: Context<Int>) {
   expect json.decode<Context<Int>>(json.encode(context)) == context
   expect bytes.try_decode<Context<Int>>(bytes.encode(context)) == context
-  expect bytes.try_decode<mvregister.StoredContext<Int>>(bytes.encode(context.to_stored()))?.load()
-    == context
+  row = bytes.encode(context.to_stored())
+  expect bytes.try_decode<StoredContext<Int>>(row)?.load() == context
+}
+
+fn expect_register_reads_back(register: Register<Int, Write>) {
+  expect json.decode<Register<Int, Write>>(json.encode(register)) == register
+  expect bytes.try_decode<Register<Int, Write>>(bytes.encode(register)) == register
+  row = bytes.encode(register.to_stored())
+  expect bytes.try_decode<StoredRegister<Int, Write>>(row)?.load() == register
 }
 
 fn expect_agreement(world: World) {
-  for session in world.sessions { world.expect_covers(session.context, session.seen) }
+  for session in world.sessions {
+    world.expect_covers(session.context, session.seen)
+    expect_context_reads_back(session.context)
+  }
+
   for node in world.nodes {
     reading = node.register.read()
     current = world.values_of(node.model.current())
@@ -206,11 +217,10 @@ fn expect_agreement(world: World) {
 
     known = node.model.received.union(node.model.seen)
     world.expect_covers(reading.context, known)
-    expect json.encode(node.register) == json.encode(world.stored(known, node.model.current()))
-    expect json.decode<Register<Int, Write>>(json.encode(node.register)) == node.register
-    expect bytes.try_decode<Register<Int, Write>>(bytes.encode(node.register)) == node.register
-    row = bytes.encode(node.register.to_stored())
-    expect bytes.try_decode<mvregister.StoredRegister<Int, Write>>(row)?.load() == node.register
+    expect json.encode(node.register)
+      == json.encode(world.expected_json(known, node.model.current()))
+    expect_context_reads_back(reading.context)
+    expect_register_reads_back(node.register)
     expect node.model.current().is_empty() == node.model.received.is_empty()
     for other in world.nodes {
       if node.model.received == other.model.received { expect node.register == other.register }
@@ -245,12 +255,11 @@ test "merging is commutative, associative and idempotent" (steps: List<Step>) {
   expect_merge_laws(world)
 }
 
-// Generated lists are short, and stale contexts and long runs of conflicts take many steps. This
-// picks one of nine kinds of step, or else a save.
-fn random_step(edit rng: random.Rng, kinds: Int) -> Step {
+// Generated lists are short, and stale contexts and long runs of conflicts take many steps.
+fn random_step(edit rng: random.Rng, saves_per_nine_others: Int) -> Step {
   client = rng.below(3)
   replica = rng.below(4)
-  match rng.below(kinds) {
+  match rng.below(9 + saves_per_nine_others) {
     0 | 1 => :look(client, replica)
     2 | 3 | 4 => :write(client, replica)
     5 => :send(replica)
@@ -269,8 +278,8 @@ data OldContext { latest: List<OldDot> }
 data OldDot { replica: Int, counter: Int }
 
 fn expect_old_version_reads(register: Register<Int, Write>) {
-  stored = json.decode<OldRegister>(json.encode(register))
-  expect bytes.encode(stored) == bytes.encode(register)
+  decoded = json.decode<OldRegister>(json.encode(register))
+  expect bytes.encode(decoded) == bytes.encode(register)
   reading = json.decode<OldReading>(json.encode(register.read()))
   expect bytes.encode(reading) == bytes.encode(register.read())
 }
@@ -278,7 +287,7 @@ fn expect_old_version_reads(register: Register<Int, Write>) {
 test "the replicas agree with the model through a long history" (seed: u64) {
   var world = World.new(), rng = random.new(seed)
   for _ in 0..200 {
-    world.run(random_step(edit rng, 9))
+    world.run(random_step(edit rng, saves_per_nine_others: 0))
     expect_agreement(world)
   }
 
@@ -291,9 +300,9 @@ test "the replicas agree with the model through a long history" (seed: u64) {
 
 test "they also agree with it through a long history of saves" (seed: u64) {
   var world = World.new(), rng = random.new(seed)
-  kinds = 12 + rng.below(20)
+  saves_per_nine_others = 3 + rng.below(20)
   for _ in 0..120 {
-    world.run(random_step(edit rng, kinds))
+    world.run(random_step(edit rng, saves_per_nine_others))
     expect_agreement(world)
   }
 
@@ -308,7 +317,7 @@ test "and through a long history of saves that may be skipped" (seed: u64) {
   for _ in 0..120 {
     world.run(
       if rng.below(3) == 0 {
-        random_step(edit rng, 10)
+        random_step(edit rng, saves_per_nine_others: 1)
       } else {
         :save_if_changed(rng.below(3), rng.below(replicas), u8(rng.below(256)))
       }
@@ -334,8 +343,8 @@ test "whatever came before, a value is stored only the first time that it's sent
   expect world.nodes[at].register == before
 }
 
-// The writes that a counter lists one by one.
-fn StoredCounter.listed(self) -> Int {
+// The writes that a tally lists one by one.
+fn TallyJson.listed(self) -> Int {
   match self {
     :plain(_) => 0
     :gapped(gaps) => gaps.missing.size + gaps.held.size
@@ -355,13 +364,13 @@ test "however three editors roam, nothing keeps more than three writes for a rep
     )
 
     for node in world.nodes {
-      stored = json.decode<Stored>(json.encode(node.register))
-      expect stored.entries.all(entry => max(entry.counter.listed(), entry.values.size) <= 3)
+      decoded = json.decode<RegisterJson>(json.encode(node.register))
+      expect decoded.entries.all(entry => max(entry.counter.listed(), entry.values.size) <= 3)
     }
 
     for session in world.sessions {
-      stored = json.decode<StoredContext>(json.encode(session.context))
-      expect stored.latest.all(covered => covered.counter.listed() <= 3)
+      decoded = json.decode<ContextJson>(json.encode(session.context))
+      expect decoded.latest.all(covered => covered.counter.listed() <= 3)
     }
   }
 }
