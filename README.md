@@ -4,6 +4,7 @@ keeps the competing values until someone resolves them. A read returns the curre
 context. A write hands that context back, and replaces only the values that the read saw. It tells
 them apart by dotted version vectors, so it needs no clocks, and clients need no identifiers.
 
+## Getting started
 Add it to a project with `stet add DIR local/mvregister`, where DIR is this folder.
 
 ```stet

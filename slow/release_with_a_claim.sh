@@ -3,14 +3,8 @@
 # claims again, for its own types. This tries those that the prover finds hardest. It takes a few
 # minutes, so the gate leaves it out. Run it from the project's top.
 set -e
-package=$PWD
-work=$(mktemp -d)
-trap 'rm -rf "$work"' EXIT
-
-cd "$work"
-stet new app tool empty > /dev/null
-cd app
-stet add "$package" local/mvregister > /dev/null
+. test/helpers.sh
+new_importer tool
 
 # Takes the two types, an identifier and a value.
 release_with() {
@@ -35,8 +29,7 @@ fn main() {
   Console.print("{make_every_call(edit register)}")
 }
 END
-  stet release
-  test "$(out/main)" = 1
+  expect_release_prints 1
 }
 
 release_with '(List<Text>, Int), Text' '(["eu", "west"], 1)' '"x"'

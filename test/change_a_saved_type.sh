@@ -2,14 +2,8 @@
 # A change to a saved value or identifier type has to be checked inside this package's types just as
 # it is inside a plain list, in both formats.
 set -e
-package=$PWD
-work=$(mktemp -d)
-trap 'rm -rf "$work"' EXIT
-
-cd "$work"
-stet new app tool empty > /dev/null
-cd app
-stet add "$package" local/mvregister > /dev/null
+. test/helpers.sh
+new_importer tool
 
 # Records the types of a program that saves a $1 in the format $2.
 record() {

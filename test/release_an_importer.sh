@@ -2,35 +2,22 @@
 # A program that adds this package has to be releasable. Its release proves the package's guards
 # again, with less help from the claims than they get here, so only a project of its own shows that.
 set -e
-package=$PWD
-work=$(mktemp -d)
-trap 'rm -rf "$work"' EXIT
-
-cd "$work"
-stet new app tool empty > /dev/null
-cd app
-stet add "$package" local/mvregister
+. test/helpers.sh
+new_importer tool
 
 # First, the examples in README.md.
-copy_example() {
-  awk -v wanted="$1" '/^```/ { inside = $0 == "```stet" && ++count == wanted; next } inside' \
-    "$package/README.md" > src/main.stet
-}
-
-copy_example 1
-stet release
-test "$(out/main)" = "coffee, cocoa
+copy_example "Getting started"
+expect_release_prints "coffee, cocoa
 coffee or cocoa"
 
-copy_example 2
-stet release
-test "$(out/main)" = "1 other
+copy_example "An editor that keeps saving"
+expect_release_prints "1 other
 1 other
 1 other
 tea, milk"
 
 # A release is slow, and the program below has this one's call too.
-copy_example 3
+copy_example "A client that sends its value on a timer"
 test "$(stet run src/main.stet)" = "stored
 skipped
 stored"
@@ -48,8 +35,7 @@ fn main() {
   Console.print("{register.read().values.size}")
 }
 END
-  stet release
-  test "$(out/main)" = 1
+  expect_release_prints 1
 }
 
 release_one_write '(List<Text>, Int), Text' '(["eu", "west"], 1)' '"x"'
@@ -126,8 +112,7 @@ for call in $(sed -n 's/^pub fn \([A-Za-z]*\.\)\{0,1\}\([a-z_]*\).*/\2/p' \
 done
 
 stet accept
-stet release
-test "$(out/main)" = true
+expect_release_prints true
 
 # A proof that's searched for again with the importer's types may not be found. So whichever calls a
 # program makes, its release mustn't need any of this package's claims.

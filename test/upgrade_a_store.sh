@@ -2,11 +2,7 @@
 # A server from before saves is upgraded as README.md says, and its tables have to open with nothing
 # lost and nothing to vouch for. To use the real package from then, pass a checkout of ca45f56.
 set -e
-package=$PWD
-work=$(mktemp -d)
-trap 'rm -rf "$work"' EXIT
-cd "$work"
-export DATA="$work/data"
+. test/helpers.sh
 
 # These are that version's saved types, word for word.
 stet new before package empty --name mvregister > /dev/null
@@ -45,47 +41,14 @@ pub Reading<R: Key + Ordered + Copy + Owned + Json, V: Json> is Json
 pub Reading<R: Key + Ordered + Copy + Owned + Bytes<For>, V: Bytes<For>> is Bytes
 END
 
-stet new app server empty > /dev/null
-cd app
-
-# Writes a server whose rows' types begin with $1, and which makes the change on standard input.
-write_server() {
-  cat > src/main.stet <<END
-$(cat)
-
-type State {
-  notes: store.Table<Text, mvregister.$1Register<Text, Text>> = store.Table(),
-  contexts: store.Table<Text, mvregister.$1Context<Text>> = store.Table(),
-  readings: store.Table<Text, mvregister.$1Reading<Text, Text>> = store.Table(),
-}
-
-State is store.Tables
-State is saved_state.Stored { fn rules(_before: State, _after: State, edit _tx: saved_state.Tx) {} }
-
-const database = saved_state.Database<State>.new()
-
-fn main() {
-  with saved_state.Store = database.open() {
-    Console.print(database.change(rules.no_caller(), (state, _) => change(edit state)) else "lost")
-  }
-}
-END
-}
-
-imports='import local/mvregister
-import server/rules
-import server/saved_state
-import server/store'
-
-stet add "${1:-../before}" local/mvregister > /dev/null
-write_server '' <<END
+new_importer server "${1:-../before}"
+write_server '' <<'END'
 import json
-$imports
 
 fn change(edit state: State) -> Text? {
-  note = \`{"entries":[{"replica":"a","counter":2,"values":["tea","milk"]}]}\`
+  note = `{"entries":[{"replica":"a","counter":2,"values":["tea","milk"]}]}`
   reading = json.decode<mvregister.Reading<Text, Text>>(
-    \`{"values":["tea","milk"],"context":{"latest":[{"replica":"a","counter":2}]}}\`
+    `{"values":["tea","milk"],"context":{"latest":[{"replica":"a","counter":2}]}}`
   )
 
   state.notes.put("k", json.decode<mvregister.Register<Text, Text>>(note))
@@ -95,15 +58,14 @@ fn change(edit state: State) -> Text? {
 }
 END
 stet accept
-stet build src/main.stet --dev -o server
+build_server
 test "$(./server)" = stored
 
 # The new server reports what it finds, and then leaves a gap in the old row.
-stet add "$package" local/mvregister > /dev/null
-write_server Stored <<END
+add_package "$package"
+write_server Stored <<'END'
 import bytes
 import codec
-$imports
 
 fn change(edit state: State) -> Text? {
   var note = try state.notes.get("k")?.load()
@@ -118,6 +80,6 @@ fn change(edit state: State) -> Text? {
 END
 stet accept Register=StoredRegister Entry=StoredEntry Context=StoredContext Dot=StoredCovered \
   Reading=StoredReading
-stet build src/main.stet --dev -o server
+build_server
 test "$(./server)" = 'tea,milk true 81abeda1038f427c78e890026243746561446d696c6b4161'
 ./server | grep '^tea,milk,jam false '
