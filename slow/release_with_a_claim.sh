@@ -6,12 +6,11 @@ set -e
 . test/helpers.sh
 new_importer tool
 
-# Takes the two types, an identifier and a value.
 release_with() {
   cat > src/main.stet <<END
 import local/mvregister { Context, Register }
 
-pub data Nothing {}
+$unusual_declarations
 
 pub fn make_every_call(edit register: Register<$1>) -> Int {
   claim if succeeds { result >= 0 }
@@ -32,7 +31,4 @@ END
   expect_release_prints 1
 }
 
-release_with '(List<Text>, Int), Text' '(["eu", "west"], 1)' '"x"'
-release_with '(Text, List<Text>), Text' '("eu", ["west"])' '"x"'
-release_with 'Text, ()' '"a"' '()'
-release_with 'Text, Nothing' '"a"' 'Nothing {}'
+for_each_unusual_type release_with

@@ -34,6 +34,16 @@ expect_release_prints() {
   test "$(out/main)" = "$1"
 }
 
+# Runs $1 for each kind of register that has stopped a release before. It's given the two types, an
+# identifier and a value, and its program needs these declarations.
+unusual_declarations='pub data Nothing {}'
+for_each_unusual_type() {
+  "$1" '(List<Text>, Int), Text' '(["eu", "west"], 1)' '"x"'
+  "$1" '(Text, List<Text>), Text' '("eu", ["west"])' '"x"'
+  "$1" 'Text, ()' '"a"' '()'
+  "$1" 'Text, Nothing' '"a"' 'Nothing {}'
+}
+
 # Makes the program a server with tables of the types $1Register, $1Context and $1Reading. Standard
 # input has its other imports and its `change`. Each run opens the store afresh, as a restart does,
 # makes that change and prints the result.

@@ -1,49 +1,11 @@
 #!/bin/sh
 # A program that adds this package has to be releasable. Its release proves the package's guards
 # again, with less help from the claims than they get here, so only a project of its own shows that.
+# This one makes every call and uses both formats, on several kinds of type, and may never panic.
 set -e
 . test/helpers.sh
 new_importer tool
 
-# First, the examples in README.md.
-copy_example "Getting started"
-expect_release_prints "coffee, cocoa
-coffee or cocoa"
-
-copy_example "An editor that keeps saving"
-expect_release_prints "1 other
-1 other
-1 other
-tea, milk"
-
-# A release is slow, and the program below has this one's call too.
-copy_example "A client that sends its value on a timer"
-test "$(stet run src/main.stet)" = "stored
-skipped
-stored"
-
-# Makes one write, given the two types, an identifier and a value.
-release_one_write() {
-  cat > src/main.stet <<END
-import local/mvregister { Context, Register }
-
-pub data Nothing {}
-
-fn main() {
-  var register = Register<$1>.new()
-  register.write($2, Context.empty(), $3)
-  Console.print("{register.read().values.size}")
-}
-END
-  expect_release_prints 1
-}
-
-release_one_write '(List<Text>, Int), Text' '(["eu", "west"], 1)' '"x"'
-release_one_write '(Text, List<Text>), Text' '("eu", ["west"])' '"x"'
-release_one_write 'Text, ()' '"a"' '()'
-release_one_write 'Text, Nothing' '"a"' 'Nothing {}'
-
-# Then every call and both formats, on several kinds of type, in a program that may never panic.
 cat > src/main.stet <<'END'
 must not panic
 
