@@ -4,43 +4,19 @@
 // so far. A read returns the current values and a context, which covers the dots that it saw. A
 // write hands that context back, and replaces just the values whose dots it covers. A save is a
 // write that returns the context for its writer's next one.
+//
+// This file has the types and calls that the package offers, and stored.stet adds their forms for a
+// server's store. The claims are in the words of terms.stet. The other parts are private.
 
 pub module
 
-part entry, stored, terms, proofs/lemmas
+part contexts, entry, merging, stored, terms, writing, proofs/lemmas
 
 must only panic explicitly
 
 import bytes { Bytes }
 import json { Json }
 import ./tally { Gaps, Tally, holds_last_few, is_listed, is_rising, same_numbers, same_tally }
-
-// A replica's first write is number 1.
-pub type Counter = Int where it >= 1
-
-// The name of one write. Callers only need it to use this package's claims in their own proofs.
-pub data Dot<R: Key + Ordered + Copy + Owned> { replica: R, counter: Counter }
-
-// The writes of one replica that a context covers.
-data Covered<R: Key + Ordered + Copy + Owned> { replica: R, counter: Tally }
-  where counter.held().is_empty(), "can't hold values"
-
-// What a writer has seen, as a version vector that may have gaps. Use a context only with the
-// register that it came from, or with another replica's copy of that register.
-pub type Context<R: Key + Ordered + Copy + Owned> { latest: List<Covered<R>> }
-  // Like Register's, this claim mustn't have a message.
-  claim every i in 1..@latest.size { @latest[i - 1].replica < @latest[i].replica }
-
-Context is Equal
-pub Context<R: Key + Ordered + Copy + Owned + Json> is Json
-pub Context<R: Key + Ordered + Copy + Owned + Bytes<For>> is Bytes
-
-// The context of a writer who has read nothing. A write with it replaces no value.
-pub fn Context.empty() -> Context<R> {
-  claim every dot: Dot<R> { not result.covers(dot) }
-
-  Context { latest: [] }
-}
 
 // One replica's copy of a register, where R identifies a replica and V is the value's type. R has
 // to be a Key only to rule out floats, since a NaN has no place in their order.
@@ -53,6 +29,16 @@ pub type Register<R: Key + Ordered + Copy + Owned, V: Owned> { entries: List<Ent
 Register is Equal
 pub Register<R: Key + Ordered + Copy + Owned + Json, V: Owned + Json> is Json
 pub Register<R: Key + Ordered + Copy + Owned + Bytes<For>, V: Owned + Bytes<For>> is Bytes
+
+// What a writer has seen, as a version vector that may have gaps. Use a context only with the
+// register that it came from, or with another replica's copy of that register.
+pub type Context<R: Key + Ordered + Copy + Owned> { latest: List<Covered<R>> }
+  // Like Register's, this claim mustn't have a message.
+  claim every i in 1..@latest.size { @latest[i - 1].replica < @latest[i].replica }
+
+Context is Equal
+pub Context<R: Key + Ordered + Copy + Owned + Json> is Json
+pub Context<R: Key + Ordered + Copy + Owned + Bytes<For>> is Bytes
 
 // The current values, and the context to hand back with a write that replaces them. There are
 // several values if writes conflict, and none before the first write.
@@ -90,11 +76,24 @@ WriteError is Shown {
   }
 }
 
+// A replica's first write is number 1.
+pub type Counter = Int where it >= 1
+
+// The name of one write. Callers only need it to use this package's claims in their own proofs.
+pub data Dot<R: Key + Ordered + Copy + Owned> { replica: R, counter: Counter }
+
 // A register that has never been written.
 pub fn Register.new() -> Register<R, V> {
   claim every dot: Dot<R> { not result.has_seen(dot) and result.value_at(dot) is none }
 
   Register { entries: [] }
+}
+
+// The context of a writer who has read nothing. A write with it replaces no value.
+pub fn Context.empty() -> Context<R> {
+  claim every dot: Dot<R> { not result.covers(dot) }
+
+  Context { latest: [] }
 }
 
 // Returns copies of the current values, ordered by the replica that accepted them and then oldest
@@ -144,20 +143,6 @@ pub fn Register.read_as<R, V, U>(self, view: fn(V) -> U) -> Reading<R, U> {
   }
 
   Reading { values: @entries.flat_map(entry => entry.values.map(view)), context: @context() }
-}
-
-// This is private so that a context always comes with the values that it covers. One that was taken
-// alone, say just after a write, could replace values that its holder never saw.
-fn Register.context(self) -> Context<R> {
-  claim every dot: Dot<R> { result.covers(dot) == @has_seen(dot) }
-  claim result.counter_count() == @counter_count()
-
-  Context {
-    latest: @entries.map(entry => Covered {
-      replica: entry.replica,
-      counter: entry.counter.without_values(),
-    }),
-  }
 }
 
 // Stores a value, and discards those that the context covers, including any that only arrive later.
@@ -303,138 +288,28 @@ pub fn Register.save_if_changed<R, V: Owned + Equal>(
   MaybeSaved { context: saved.context, others: saved.others, is_stored: true }
 }
 
-// The context for the editor's next save, or none if this one can't be skipped.
-fn Register.context_after_skip<R, V: Owned + Equal>(
-  self,
-  context: Context<R>,
-  value: V,
-) -> Context<R>? {
-  claim (result is not none) == any dot: Dot<R> { @stands_for(dot, context, value) }
-  claim if result is some(next) {
-    every dot: Dot<R> {
-      next.covers(dot) == (context.covers(dot) or @has_replaced(dot))
-    }
+// Takes in all the writes that another replica's copy has received. A value survives unless one of
+// the two copies knows it to be replaced. Merges may be reordered, regrouped and repeated.
+pub fn Register.merge(edit self, take other: Register<R, V>) {
+  claim every replica: R {
+    @seen_from(replica) == max((old self).seen_from(replica), (old other).seen_from(replica))
   }
 
-  covered = Register<R, V>.having_replaced(context)
-  equal = try @find_among(covered, value)
-  next = @context_after(equal.replica, equal.counter)
-  if covered.is_within(Register<R, V>.having_replaced(next)) { next } else { none }
-}
-
-// A current write of an equal value, among those that the other register has seen.
-fn Register.find_among<R, V: Owned + Equal>(self, other: Register<R, V>, value: V) -> Dot<R>? {
-  claim if result is some(dot) {
-    other.has_seen(dot) and @has_equal_at(dot, value)
-  } else {
-    not any dot: Dot<R> { other.has_seen(dot) and @has_equal_at(dot, value) }
-  }
-
-  for entry in @entries {
-    theirs = position_of(other.entries, entry.replica) else continue
-    for at, number in entry.numbers() {
-      if other.entries[theirs].counter.has(number) and entry.values[at] == value {
-        return Dot { replica: entry.replica, counter: number }
-      }
-    }
-  }
-
-  none
-}
-
-// Whether the other register has seen every write that this one has.
-fn Register.is_within(self, other: Register<R, V>) -> Bool {
-  claim result == every dot: Dot<R> {
-    if @has_seen(dot) { other.has_seen(dot) }
-  }
-
-  @entries.all(entry => not @is_ahead_of(other, entry.replica))
-}
-
-// The number of the replica's last write, or 0 if the register has seen none.
-fn Register.last_write(self, replica: R) -> Int {
-  claim result == @seen_from(replica)
-
-  at = position_of(@entries, replica) else return 0
-  @entries[at].counter.last()
-}
-
-// Covers this write by the replica, and every write that has been replaced.
-fn Register.context_after(self, replica: R, number: Int) -> Context<R> {
   claim every dot: Dot<R> {
-    result.covers(dot)
-      == (@has_replaced(dot)
-        or (dot.replica == replica and dot.counter == number and @has_seen(dot)))
+    @has_seen(dot) == ((old self).has_seen(dot) or (old other).has_seen(dot))
   }
 
-  var latest = List<Covered<R>>()
-  for done, entry in @entries {
-    invariant every covered in latest {
-      every i in done..@entries.size { covered.replica < @entries[i].replica }
-    }
-
-    invariant every dot: Dot<R> {
-      (covered_of(latest, dot.replica) is some(covered) and covered.counter.includes(dot.counter))
-        == (entry_of(@entries[..done], dot.replica) is some(passed)
-          and (passed.has_replaced(dot.counter)
-            or (dot.replica == replica
-              and dot.counter == number
-              and passed.counter.includes(number))))
-    }
-
-    and_also = if entry.replica == replica { some(number) } else { none }
-    if entry.replaced(and_also) is some(counter) {
-      latest.push(Covered { replica: entry.replica, counter })
-    }
-  }
-
-  Context { latest }
-}
-
-// This lists the values, since a sum of sizes can't be proved to fit and a list's size always does.
-fn Register.count_values(self) -> Size {
-  claim result == @value_count()
-
-  proof {
-    views_follow_values(@entries, _ => true)
-    dots_name_the_values(self)
-  }
-
-  @entries.flat_map(entry => entry.values.map(_ => true)).size
-}
-
-// A register that has no values, and knows that every write which the context covers is replaced.
-fn Register.having_replaced(context: Context<R>) -> Register<R, V> {
-  claim every replica: R { result.seen_from(replica) == context.seen_from(replica) }
   claim every dot: Dot<R> {
-    result.has_seen(dot) == context.covers(dot) and result.value_at(dot) is none
+    if (old self).has_replaced(dot) or (old other).has_replaced(dot) {
+      @has_replaced(dot)
+    } else {
+      identical(@value_at(dot), (old self).value_at(dot) else (old other).value_at(dot))
+    }
   }
 
-  Register {
-    entries: context.latest.map(covered => Entry {
-      replica: covered.replica,
-      counter: covered.counter,
-      values: [],
-    }),
-  }
-}
-
-// Whether this register has seen a write by the replica that the other hasn't.
-fn Register.is_ahead_of(self, other: Register<R, V>, replica: R) -> Bool {
-  claim result == any dot: Dot<R> {
-    dot.replica == replica and @has_seen(dot) and not other.has_seen(dot)
-  }
-
-  ours = position_of(@entries, replica) else return false
-  prove @has_seen(Dot { replica, counter: @entries[ours].counter.last() })
-  theirs = position_of(other.entries, replica) else return true
-  prove every counter: Counter {
-    @has_seen(Dot { replica, counter }) == @entries[ours].counter.includes(counter)
-      and other.has_seen(Dot { replica, counter })
-        == other.entries[theirs].counter.includes(counter)
-  }
-
-  not @entries[ours].counter.is_within(other.entries[theirs].counter)
+  // New replicas are added together, since inserting each in its place would take quadratic time.
+  newcomers = merge_shared(edit @entries, other.entries)
+  if not newcomers.is_empty() { add_sorted(edit @entries, newcomers) }
 }
 
 // If there are two or more values, replaces them with what `combine` makes of them, and returns
@@ -484,153 +359,4 @@ pub fn Register.resolve<R, V: Owned + Copy, E>(
   @write(replica, reading.context, combine(reading.values))
   proof has_one_value(self, Dot { replica, counter: last + 1 })
   true
-}
-
-// Stores a value as the replica's next write, unless its counter is used up.
-fn Register.append(edit self, replica: R, take value: V) fails WriteError {
-  spec last = (old self).seen_from(replica)
-
-  claim if last == Int.max_value() { fails :counter_exhausted } else { succeeds }
-  claim if fails { identical(self, old self) }
-  claim if succeeds { @seen_from(replica) == last + 1 }
-  claim every other: R {
-    other == replica or @seen_from(other) == (old self).seen_from(other)
-  }
-
-  claim every dot: Dot<R> {
-    if succeeds and dot.replica == replica and dot.counter == last + 1 {
-      identical(@value_at(dot), some(old value)) and @has_seen(dot)
-    } else {
-      identical(@value_at(dot), (old self).value_at(dot))
-        and @has_seen(dot) == (old self).has_seen(dot)
-    }
-  }
-
-  at = @entries.partition_point(entry => entry.replica < replica)
-  if at < @entries.size and @entries[at].replica == replica {
-    @entries[at].append(value)
-  } else {
-    @entries.insert(at, Entry { replica, counter: :up_to(1), values: [value] })
-  }
-}
-
-// Takes in all the writes that another replica's copy has received. A value survives unless one of
-// the two copies knows it to be replaced. Merges may be reordered, regrouped and repeated.
-pub fn Register.merge(edit self, take other: Register<R, V>) {
-  claim every replica: R {
-    @seen_from(replica) == max((old self).seen_from(replica), (old other).seen_from(replica))
-  }
-
-  claim every dot: Dot<R> {
-    @has_seen(dot) == ((old self).has_seen(dot) or (old other).has_seen(dot))
-  }
-
-  claim every dot: Dot<R> {
-    if (old self).has_replaced(dot) or (old other).has_replaced(dot) {
-      @has_replaced(dot)
-    } else {
-      identical(@value_at(dot), (old self).value_at(dot) else (old other).value_at(dot))
-    }
-  }
-
-  // New replicas are added together, since inserting each in its place would take quadratic time.
-  newcomers = merge_shared(edit @entries, other.entries)
-  if not newcomers.is_empty() { add_sorted(edit @entries, newcomers) }
-}
-
-// Merges each incoming entry into the one for its replica, and returns those that have none.
-fn merge_shared<R: Key + Ordered + Copy + Owned, V: Owned>(
-  edit entries: List<Entry<R, V>>,
-  take incoming: List<Entry<R, V>>,
-) -> List<Entry<R, V>> {
-  proved require is_ascending(entries), is_ascending(incoming)
-  claim is_ascending(entries) and is_ascending(result)
-  claim every replica: R {
-    if entry_of(old entries, replica) is none {
-      entry_of(entries, replica) is none
-        and identical(entry_of(result, replica), entry_of(old incoming, replica))
-    } else {
-      entry_of(result, replica) is none
-        and is_merged(
-          entry_of(entries, replica),
-          entry_of(old entries, replica),
-          entry_of(old incoming, replica),
-        )
-    }
-  }
-
-  var newcomers = List<Entry<R, V>>()
-  for done, entry in take incoming {
-    // This is why the newcomers stay in order.
-    invariant every newcomer in newcomers {
-      every i in done..old incoming.size { newcomer.replica < (old incoming)[i].replica }
-    }
-
-    invariant every replica: R {
-      if entry_of(old entries, replica) is none {
-        entry_of(entries, replica) is none
-          and identical(entry_of(newcomers, replica), entry_of((old incoming)[..done], replica))
-      } else {
-        entry_of(newcomers, replica) is none
-          and is_merged(
-            entry_of(entries, replica),
-            entry_of(old entries, replica),
-            entry_of((old incoming)[..done], replica),
-          )
-      }
-    }
-
-    if position_of(entries, entry.replica) is some(at) {
-      entries[at].merge(entry)
-    } else {
-      newcomers.push(entry)
-    }
-  }
-
-  newcomers
-}
-
-// Adds entries for replicas that have none, and restores the order.
-fn add_sorted<R: Key + Ordered + Copy + Owned, V: Owned>(
-  edit entries: List<Entry<R, V>>,
-  take newcomers: List<Entry<R, V>>,
-) {
-  proved require is_ascending(entries), is_ascending(newcomers)
-  proved require every replica: R {
-    entry_of(entries, replica) is none or entry_of(newcomers, replica) is none
-  }
-
-  claim is_ascending(entries)
-  claim every replica: R {
-    identical(
-      entry_of(entries, replica),
-      entry_of(old entries, replica) else entry_of(old newcomers, replica),
-    )
-  }
-
-  // With the second requirement, this shows that no replica ends up listed twice.
-  prove every entry in entries { entry_of(entries, entry.replica) is not none }
-  entries.append(newcomers)
-
-  // An importer needs this step, since it doesn't get the proofs that are saved here.
-  proof replicas_can_be_sorted(entries)
-  entries.sort_with((a, b) => a.replica < b.replica)
-}
-
-fn position_of<R: Key + Ordered + Copy + Owned, V: Owned>(
-  entries: [Entry<R, V>],
-  replica: R,
-) -> Int? {
-  proved require is_ascending(entries)
-
-  // This stands alone, since an importer's release only uses short claims to prove an index safe.
-  claim if result is some(at) { 0 <= at < entries.size }
-  claim if result is some(at) {
-    identical(entry_of(entries, replica), some(entries[at]))
-  } else {
-    entry_of(entries, replica) is none
-  }
-
-  at = entries.partition_point(entry => entry.replica < replica)
-  if at < entries.size and entries[at].replica == replica { at } else { none }
 }
