@@ -5,6 +5,40 @@ part of mvregister
 data Covered<R: Key + Ordered + Copy + Owned> { replica: R, counter: Tally }
   where counter.held().is_empty(), "can't hold values"
 
+fn Context.position_of(self, replica: R) -> Int? {
+  // This stands alone, since an importer's release only uses short claims to prove an index safe.
+  claim if result is some(at) { 0 <= at < @latest.size }
+  claim if result is some(at) {
+    identical(covered_of(@latest, replica), some(@latest[at]))
+  } else {
+    covered_of(@latest, replica) is none
+  }
+
+  at = @latest.partition_point(covered => covered.replica < replica)
+  if at < @latest.size and @latest[at].replica == replica { at } else { none }
+}
+
+// Whether the other context covers every write that this one does.
+fn Context.is_within(self, other: Context<R>) -> Bool {
+  claim result == every dot: Dot<R> {
+    if @covers(dot) { other.covers(dot) }
+  }
+
+  for covered in @latest {
+    prove @covers(Dot { replica: covered.replica, counter: covered.counter.last() })
+    at = other.position_of(covered.replica) else return false
+    prove every counter: Counter {
+      @covers(Dot { replica: covered.replica, counter }) == covered.counter.includes(counter)
+        and other.covers(Dot { replica: covered.replica, counter })
+          == other.latest[at].counter.includes(counter)
+    }
+
+    if not covered.counter.is_within(other.latest[at].counter) { return false }
+  }
+
+  true
+}
+
 // This is private so that a context always comes with the values that it covers. One that was taken
 // alone, say just after a write, could replace values that its holder never saw.
 fn Register.context(self) -> Context<R> {

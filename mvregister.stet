@@ -177,10 +177,9 @@ pub fn Register.write(edit self, replica: R, context: Context<R>, take value: V)
     }
   }
 
-  covered = Register<R, V>.having_replaced(context)
-  if covered.is_ahead_of(self, replica) { fail :context_ahead }
+  if @is_behind(context, replica) { fail :context_ahead }
   @append(replica, value)
-  @merge(covered)
+  @merge(Register<R, V>.having_replaced(context))
 }
 
 // Writes a value just as `write` does, for an editor that will go on to write again without

@@ -1,22 +1,19 @@
 // The steps of `write`, then those of `save`, and then those of `save_if_changed`.
 part of mvregister
 
-// Whether this register has seen a write by the replica that the other hasn't.
-fn Register.is_ahead_of(self, other: Register<R, V>, replica: R) -> Bool {
-  claim result == any dot: Dot<R> {
-    dot.replica == replica and @has_seen(dot) and not other.has_seen(dot)
-  }
+// Whether the context covers a write by the replica that this register hasn't seen.
+fn Register.is_behind(self, context: Context<R>, replica: R) -> Bool {
+  claim result == context.is_ahead_of(self, replica)
 
-  ours = position_of(@entries, replica) else return false
-  prove @has_seen(Dot { replica, counter: @entries[ours].counter.last() })
-  theirs = position_of(other.entries, replica) else return true
+  covered = context.position_of(replica) else return false
+  prove context.covers(Dot { replica, counter: context.latest[covered].counter.last() })
+  seen = position_of(@entries, replica) else return true
   prove every counter: Counter {
-    @has_seen(Dot { replica, counter }) == @entries[ours].counter.includes(counter)
-      and other.has_seen(Dot { replica, counter })
-        == other.entries[theirs].counter.includes(counter)
+    context.covers(Dot { replica, counter }) == context.latest[covered].counter.includes(counter)
+      and @has_seen(Dot { replica, counter }) == @entries[seen].counter.includes(counter)
   }
 
-  not @entries[ours].counter.is_within(other.entries[theirs].counter)
+  not context.latest[covered].counter.is_within(@entries[seen].counter)
 }
 
 // Stores a value as the replica's next write, unless its counter is used up.
@@ -48,6 +45,7 @@ fn Register.append(edit self, replica: R, take value: V) fails WriteError {
 }
 
 // A register that has no values, and knows that every write which the context covers is replaced.
+// A write merges this in, so that `merge` is the only code that ever discards a value.
 fn Register.having_replaced(context: Context<R>) -> Register<R, V> {
   claim every replica: R { result.seen_from(replica) == context.seen_from(replica) }
   claim every dot: Dot<R> {
@@ -96,37 +94,27 @@ fn Register.context_after_skip<R, V: Owned + Equal>(
     }
   }
 
-  covered = Register<R, V>.having_replaced(context)
-  equal = try @find_among(covered, value)
+  equal = try @find_covered(context, value)
   next = @context_after(equal.replica, equal.counter)
-  if covered.is_within(Register<R, V>.having_replaced(next)) { next } else { none }
+  if context.is_within(next) { next } else { none }
 }
 
-// A current write of an equal value, among those that the other register has seen.
-fn Register.find_among<R, V: Owned + Equal>(self, other: Register<R, V>, value: V) -> Dot<R>? {
+// A current write of an equal value, among those that the context covers.
+fn Register.find_covered<R, V: Owned + Equal>(self, context: Context<R>, value: V) -> Dot<R>? {
   claim if result is some(dot) {
-    other.has_seen(dot) and @has_equal_at(dot, value)
+    context.covers(dot) and @has_equal_at(dot, value)
   } else {
-    not any dot: Dot<R> { other.has_seen(dot) and @has_equal_at(dot, value) }
+    not any dot: Dot<R> { context.covers(dot) and @has_equal_at(dot, value) }
   }
 
   for entry in @entries {
-    theirs = position_of(other.entries, entry.replica) else continue
+    covered = context.position_of(entry.replica) else continue
     for at, number in entry.numbers() {
-      if other.entries[theirs].counter.has(number) and entry.values[at] == value {
+      if context.latest[covered].counter.has(number) and entry.values[at] == value {
         return Dot { replica: entry.replica, counter: number }
       }
     }
   }
 
   none
-}
-
-// Whether the other register has seen every write that this one has.
-fn Register.is_within(self, other: Register<R, V>) -> Bool {
-  claim result == every dot: Dot<R> {
-    if @has_seen(dot) { other.has_seen(dot) }
-  }
-
-  @entries.all(entry => not @is_ahead_of(other, entry.replica))
 }
