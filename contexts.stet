@@ -77,8 +77,8 @@ fn Register.context_after(self, replica: R, number: Int) -> Context<R> {
     }
 
     and_also = if entry.replica == replica { some(number) } else { none }
-    if entry.replaced(and_also) is some(counter) {
-      latest.push(Covered { replica: entry.replica, counter })
+    if entry.replaced(and_also) is some(tally) {
+      latest.push(Covered { replica: entry.replica, counter: tally })
     }
   }
 

@@ -1,7 +1,7 @@
 // What a register keeps for one replica, and how a write or a merge changes that.
 part of mvregister
 
-// What a register knows of one replica's writes. `counter` says which it has seen, and which of
+// What a register knows of one replica's writes. The tally says which it has seen, and which of
 // those `values` belong to, oldest first. The others that it has seen have been replaced.
 data Entry<R: Key + Ordered + Copy + Owned, V: Owned> {
   replica: R,
@@ -9,7 +9,7 @@ data Entry<R: Key + Ordered + Copy + Owned, V: Owned> {
   values: List<V>,
 } where counter.fits(values.size), "must have a write for each value"
 
-// Moves the entry out, so that its counter and its values can change together.
+// Moves the entry out, so that its tally and its values can change together.
 fn Entry.take_out(edit self) -> Entry<R, V> {
   claim identical(result, old self)
 
@@ -36,14 +36,14 @@ fn Entry.append(edit self, take value: V) fails WriteError {
   }
 
   if @counter.last() == Int.max_value() { fail :counter_exhausted }
-  if @counter is :up_to(counter) {
-    @counter = :up_to(counter + 1)
+  if @counter is :up_to(number) {
+    @counter = :up_to(number + 1)
     @values.push(value)
   } else {
-    Entry { replica, counter, values } = @take_out()
+    Entry { replica, counter: tally, values } = @take_out()
     var more = values
     more.push(value)
-    self = Entry { replica, counter: counter.with_next(), values: more }
+    self = Entry { replica, counter: tally.with_next(), values: more }
   }
 }
 
@@ -77,9 +77,9 @@ fn Entry.merge_without_gaps(edit self, take other: Entry<R, V>) {
 
   ours = @counter.last()
   theirs = other.counter.last()
-  counter = max(ours, theirs)
-  survivors = counter - max(ours - @values.size, theirs - other.values.size)
-  unseen = min(counter - ours, survivors)
+  last = max(ours, theirs)
+  survivors = last - max(ours - @values.size, theirs - other.values.size)
+  unseen = min(last - ours, survivors)
   discarded = @values.size + unseen - survivors
 
   // A conflict gives its memory back whenever its size falls below a power of two, so that even one
@@ -92,7 +92,7 @@ fn Entry.merge_without_gaps(edit self, take other: Entry<R, V>) {
   values.remove_range(0, discarded)
   values.append(other.values.split_off(other.values.size - unseen))
   if frees_room { values.shrink_to_fit() }
-  @counter = :up_to(counter)
+  @counter = :up_to(last)
   @values = values
 }
 
@@ -143,8 +143,8 @@ fn merged_with_gaps<R: Key + Ordered + Copy + Owned, V: Owned>(
 
   // A write that was missing goes between the others.
   writes = interleaved(survivors, unseen)
-  counter = ours.counter.union(theirs.counter, writes.map(write => write.number))
-  Entry.of(ours.replica, counter, writes)
+  tally = ours.counter.union(theirs.counter, writes.map(write => write.number))
+  Entry.of(ours.replica, tally, writes)
 }
 
 fn interleaved<V: Owned>(
@@ -164,15 +164,15 @@ fn interleaved<V: Owned>(
   some_writes
 }
 
-// The counter has to hold just these writes.
-fn Entry.of(take replica: R, take counter: Tally, take writes: List<Numbered<V>>) -> Entry<R, V> {
-  require counter.fits(writes.size)
-  proved require is_in_order(writes), counter.holds(writes.map(write => write.number))
-  claim identical(result.replica, old replica) and identical(result.counter, old counter)
+// The tally has to hold just these writes.
+fn Entry.of(take replica: R, take tally: Tally, take writes: List<Numbered<V>>) -> Entry<R, V> {
+  require tally.fits(writes.size)
+  proved require is_in_order(writes), tally.holds(writes.map(write => write.number))
+  claim identical(result.replica, old replica) and identical(result.counter, old tally)
   claim is_listing_of(old writes, result)
 
   proof {
-    if counter is :up_to(last) { holds_last_few(last, writes.map(write => write.number)) }
+    if tally is :up_to(last) { holds_last_few(last, writes.map(write => write.number)) }
   }
 
   var values = List<V>()
@@ -183,15 +183,15 @@ fn Entry.of(take replica: R, take counter: Tally, take writes: List<Numbered<V>>
     values.push(write.value)
   }
 
-  Entry { replica, counter, values }
+  Entry { replica, counter: tally, values }
 }
 
 // The writes that have been replaced, and perhaps a current one as well. It's none if there are
 // none.
 fn Entry.replaced(self, and_also: Int?) -> Tally? {
-  claim if result is some(counter) { counter.held().is_empty() }
+  claim if result is some(tally) { tally.held().is_empty() }
   claim every number: Counter {
-    (result is some(counter) and counter.includes(number))
+    (result is some(tally) and tally.includes(number))
       == (@has_replaced(number) or (and_also == number and @counter.includes(number)))
   }
 

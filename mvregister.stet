@@ -76,7 +76,12 @@ WriteError is Shown {
   }
 }
 
-// A replica's first write is number 1.
+// The number of one write. A replica's first is number 1.
+//
+// Not all that's called a counter is one of these. Before there were saves, the number of a
+// replica's last write said which of its writes had been seen. That now takes a Tally, but public
+// and saved names can't change. So the `counter` of an Entry or a Covered is a whole Tally, as it
+// is in JSON, and `counter_count` counts those. In a Dot or a store's row, it's one write's number.
 pub type Counter = Int where it >= 1
 
 // The name of one write. Callers only need it to use this package's claims in their own proofs.

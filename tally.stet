@@ -1,6 +1,6 @@
 // Which of one replica's writes a register has seen, or a context covers.
 //
-// Without saves, that's always the writes from number 1 up to some counter. A save's context leaves
+// Without saves, that's always the writes from the first up to some number. A save's context leaves
 // out other people's values, so it can have gaps, and so can a register that it's given to.
 //
 // A function with a `proved require` mustn't be `pub`. An importer's release would prove it again

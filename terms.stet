@@ -66,7 +66,7 @@ pub spec fn Register.is_consistent_with(self, other: Register<R, V>) -> Bool {
   }
 }
 
-// How many counters there are, each of which may have gaps. Besides those, a register stores only
+// How many tallies there are, each of which may have gaps. Besides those, a register stores only
 // its `value_count` values.
 pub spec fn Context.counter_count(self) -> Int { @latest.size }
 pub spec fn Register.counter_count(self) -> Int { @entries.size }
