@@ -154,33 +154,10 @@ pub fn Register.read_as<R, V, U>(self, view: fn(V) -> U) -> Reading<R, U> {
 // The context may come from a read or a save at any replica. `replica` identifies the one that
 // holds this copy of the register, and no other copy may be written under that identifier.
 pub fn Register.write(edit self, replica: R, context: Context<R>, take value: V) fails WriteError {
-  spec last = (old self).seen_from(replica)
-
-  claim if context.is_ahead_of(old self, replica) {
-    fails :context_ahead
-  } else if last == Int.max_value() {
-    fails :counter_exhausted
-  } else {
-    succeeds
-  }
-
+  claim if (old self).refusal(replica, context) is some(error) { fails error } else { succeeds }
   claim if fails { identical(self, old self) }
-  claim if succeeds { @seen_from(replica) == last + 1 }
-
-  // The value is stored under the replica's next dot, and other values survive unless they're
-  // covered.
-  claim if succeeds {
-    every dot: Dot<R> {
-      if dot.replica == replica and dot.counter == last + 1 {
-        identical(@value_at(dot), some(old value))
-      } else if context.covers(dot) {
-        @has_replaced(dot)
-      } else {
-        identical(@value_at(dot), (old self).value_at(dot))
-          and @has_seen(dot) == (old self).has_seen(dot)
-      }
-    }
-  }
+  claim if succeeds { @seen_from(replica) == (old self).seen_from(replica) + 1 }
+  claim if succeeds { @has_written(old self, replica, context, old value) }
 
   if @is_behind(context, replica) { fail :context_ahead }
   @append(replica, value)
@@ -191,38 +168,11 @@ pub fn Register.write(edit self, replica: R, context: Context<R>, take value: V)
 // reading. The context that's returned replaces this value, and spares everyone else's.
 pub fn Register.save(edit self, replica: R, context: Context<R>, take value: V) -> Saved<R>
     fails WriteError {
-  spec last = (old self).seen_from(replica)
-
-  claim if context.is_ahead_of(old self, replica) {
-    fails :context_ahead
-  } else if last == Int.max_value() {
-    fails :counter_exhausted
-  } else {
-    succeeds
-  }
-
+  claim if (old self).refusal(replica, context) is some(error) { fails error } else { succeeds }
   claim if fails { identical(self, old self) }
+  claim if succeeds { @has_written(old self, replica, context, old value) }
   claim if succeeds {
-    every dot: Dot<R> {
-      if dot.replica == replica and dot.counter == last + 1 {
-        identical(@value_at(dot), some(old value))
-      } else if context.covers(dot) {
-        @has_replaced(dot)
-      } else {
-        identical(@value_at(dot), (old self).value_at(dot))
-          and @has_seen(dot) == (old self).has_seen(dot)
-      }
-    }
-  }
-
-  // The new context covers this write, what the given one covered, and what's known to be replaced.
-  claim if succeeds {
-    every dot: Dot<R> {
-      result.context.covers(dot)
-        == ((dot.replica == replica and dot.counter == last + 1)
-          or context.covers(dot)
-          or (old self).has_replaced(dot))
-    }
+    result.context.follows_save(old self, replica, context, is_stored: true)
   }
 
   claim if succeeds { result.others == @value_count() - 1 }
@@ -243,42 +193,17 @@ pub fn Register.save_if_changed<R, V: Owned + Equal>(
   context: Context<R>,
   take value: V,
 ) -> MaybeSaved<R> fails WriteError {
-  spec last = (old self).seen_from(replica)
-
-  claim if context.is_ahead_of(old self, replica) {
-    fails :context_ahead
-  } else if last == Int.max_value() {
-    fails :counter_exhausted
-  } else {
-    succeeds
-  }
-
+  claim if (old self).refusal(replica, context) is some(error) { fails error } else { succeeds }
   claim if succeeds {
     result.is_stored == not any dot: Dot<R> { (old self).stands_for(dot, context, old value) }
   }
 
   claim if fails or not result.is_stored { identical(self, old self) }
-  claim if succeeds and result.is_stored {
-    every dot: Dot<R> {
-      if dot.replica == replica and dot.counter == last + 1 {
-        identical(@value_at(dot), some(old value))
-      } else if context.covers(dot) {
-        @has_replaced(dot)
-      } else {
-        identical(@value_at(dot), (old self).value_at(dot))
-          and @has_seen(dot) == (old self).has_seen(dot)
-      }
-    }
-  }
+  claim if succeeds and result.is_stored { @has_written(old self, replica, context, old value) }
 
   // After a skip, the equal value is among those that the given context covered.
   claim if succeeds {
-    every dot: Dot<R> {
-      result.context.covers(dot)
-        == ((result.is_stored and dot.replica == replica and dot.counter == last + 1)
-          or context.covers(dot)
-          or (old self).has_replaced(dot))
-    }
+    result.context.follows_save(old self, replica, context, result.is_stored)
   }
 
   claim if succeeds { result.others == @value_count() - 1 }
@@ -344,7 +269,7 @@ pub fn Register.resolve<R, V: Owned + Copy, E>(
   // writes that had been seen, and none that have yet to arrive.
   claim if succeeds and result {
     every dot: Dot<R> {
-      if dot.replica == replica and dot.counter == last + 1 {
+      if (old self).is_next_dot(dot, replica) {
         identical(@value_at(dot), some(combine((old self).read().values)))
       } else if (old self).has_seen(dot) {
         @has_replaced(dot)

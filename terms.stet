@@ -39,6 +39,59 @@ pub spec fn Register.has_replaced(self, dot: Dot<R>) -> Bool {
   @has_seen(dot) and @value_at(dot) is none
 }
 
+// Why any kind of write with this context is refused at this replica, if it is.
+pub spec fn Register.refusal(self, replica: R, context: Context<R>) -> WriteError? {
+  if context.is_ahead_of(self, replica) {
+    :context_ahead
+  } else if @seen_from(replica) == Int.max_value() {
+    :counter_exhausted
+  } else {
+    none
+  }
+}
+
+// Whether the replica's next write will have this dot.
+pub spec fn Register.is_next_dot(self, dot: Dot<R>, replica: R) -> Bool {
+  dot.replica == replica and dot.counter == @seen_from(replica) + 1
+}
+
+// Whether this is what a write makes of `before`. The value is stored under the replica's next dot,
+// and other values survive unless they're covered.
+pub spec fn Register.has_written(
+  self,
+  before: Register<R, V>,
+  replica: R,
+  context: Context<R>,
+  value: V,
+) -> Bool {
+  every dot: Dot<R> {
+    if before.is_next_dot(dot, replica) {
+      identical(@value_at(dot), some(value))
+    } else if context.covers(dot) {
+      @has_replaced(dot)
+    } else {
+      identical(@value_at(dot), before.value_at(dot)) and @has_seen(dot) == before.has_seen(dot)
+    }
+  }
+}
+
+// Whether this is the context that a save at `before` returns. It covers the new write if there is
+// one, all that the given context covered, and all that was known to be replaced.
+pub spec fn Context.follows_save<R, V: Owned>(
+  self,
+  before: Register<R, V>,
+  replica: R,
+  given: Context<R>,
+  is_stored: Bool,
+) -> Bool {
+  every dot: Dot<R> {
+    @covers(dot)
+      == ((is_stored and before.is_next_dot(dot, replica))
+        or given.covers(dot)
+        or before.has_replaced(dot))
+  }
+}
+
 pub spec fn Register.has_equal_at<R, V: Owned + Equal>(self, dot: Dot<R>, value: V) -> Bool {
   @value_at(dot) is some(current) and current == value
 }
