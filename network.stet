@@ -25,6 +25,10 @@ data Editor {
   drafts: ProofOnly<SpecSet<Dot<Text>>>,
 }
 
+spec fn Editor.has_read_or_saved(self, dot: Dot<Text>) -> Bool {
+  @opened.covers(dot) or @drafts.has(dot)
+}
+
 pub type Network {
   // Each replica's register, by its identifier. One that's absent has yet to take a step.
   replicas: Map<Text, Note>,
@@ -77,7 +81,7 @@ spec fn is_honest(context: Context<Text>, writes: Writes) -> Bool {
 
 spec fn covers_its_own(editor: Editor, writes: Writes) -> Bool {
   every dot: Dot<Text> {
-    if editor.opened.covers(dot) or editor.drafts.has(dot) {
+    if editor.has_read_or_saved(dot) {
       editor.context.covers(dot)
     } else if editor.context.covers(dot) {
       any later: Dot<Text> { had_seen(writes, later, dot) }
@@ -191,32 +195,13 @@ pub fn Network.save(edit self, replica: Text, editor: Size, value: Text) {
   spec was = (old @editors)[editor]
   claim if (old self).writes_by(replica) < Int.max_value() { succeeds }
   claim if succeeds { @has_added(old self, replica, value) }
-
-  // The editor goes on with one more draft.
-  claim if succeeds {
-    @editors.size == old @editors.size + 1
-      and @editors.last() is some(next)
-      and next.opened == was.opened
-      and every dot: Dot<Text> {
-        next.drafts.has(dot)
-          == (was.drafts.has(dot)
-            or (dot.replica == replica and dot.counter == @writes_by(replica)))
-      }
-  }
+  claim if succeeds { @has_next_editor(old self, was, replica, is_stored: true) }
+  claim if succeeds { @latest_spares_others(old self, was, replica) }
 
   // The save replaces what its editor read, and all of its earlier drafts.
   claim if succeeds {
     every dot: Dot<Text> {
-      if was.opened.covers(dot) or was.drafts.has(dot) { @latest_had_seen(replica, dot) }
-    }
-  }
-
-  // It replaces nothing else, unless an earlier write already had.
-  claim if succeeds {
-    every dot: Dot<Text> {
-      if @latest_had_seen(replica, dot) and not was.opened.covers(dot) and not was.drafts.has(dot) {
-        any earlier: Dot<Text> { had_seen(old @writes, earlier, dot) }
-      }
+      if was.has_read_or_saved(dot) { @latest_had_seen(replica, dot) }
     }
   }
 
@@ -244,34 +229,15 @@ pub fn Network.save_if_changed(edit self, replica: Text, editor: Size, value: Te
   claim if (old self).writes_by(replica) < Int.max_value() { succeeds }
   claim if succeeds and result { @has_added(old self, replica, value) }
   claim if succeeds and not result { identical(@writes, old @writes) }
-
-  // A skip gives the editor no new draft, so it gains no right to replace anyone's value.
-  claim if succeeds {
-    @editors.size == old @editors.size + 1
-      and @editors.last() is some(next)
-      and next.opened == was.opened
-      and every dot: Dot<Text> {
-        next.drafts.has(dot)
-          == (was.drafts.has(dot)
-            or (result and dot.replica == replica and dot.counter == @writes_by(replica)))
-      }
-  }
+  claim if succeeds { @has_next_editor(old self, was, replica, is_stored: result) }
+  claim if succeeds and result { @latest_spares_others(old self, was, replica) }
 
   // Either way the replica holds the value, and has replaced all else that the editor read or
   // saved.
   claim if succeeds {
     @replicas.get(replica) is some(note) and any own: Dot<Text> {
       note.value_at(own) == value and every dot: Dot<Text> {
-        if was.opened.covers(dot) or was.drafts.has(dot) { dot == own or note.has_replaced(dot) }
-      }
-    }
-  }
-
-  // It replaces nothing else, unless an earlier write already had.
-  claim if succeeds and result {
-    every dot: Dot<Text> {
-      if @latest_had_seen(replica, dot) and not was.opened.covers(dot) and not was.drafts.has(dot) {
-        any earlier: Dot<Text> { had_seen(old @writes, earlier, dot) }
+        if was.has_read_or_saved(dot) { dot == own or note.has_replaced(dot) }
       }
     }
   }
@@ -339,6 +305,35 @@ spec fn Network.has_added(self, before: Network, replica: Text, value: Text) -> 
     and every seen: Dot<Text> {
       if write.context.covers(seen) { before.writes.has(seen) }
     }
+}
+
+// The editor goes on, with the replica's latest write as one more draft if its value was stored. A
+// skip gives it no new draft, so it gains no right to replace anyone's value.
+spec fn Network.has_next_editor(
+  self,
+  before: Network,
+  was: Editor,
+  replica: Text,
+  is_stored: Bool,
+) -> Bool {
+  @editors.size == before.editors.size + 1
+    and @editors.last() is some(next)
+    and next.opened == was.opened
+    and every dot: Dot<Text> {
+      next.drafts.has(dot)
+        == (was.drafts.has(dot)
+          or (is_stored and dot.replica == replica and dot.counter == @writes_by(replica)))
+    }
+}
+
+// The replica's latest write replaces nothing but what the editor read or saved, unless an earlier
+// write already had.
+spec fn Network.latest_spares_others(self, before: Network, editor: Editor, replica: Text) -> Bool {
+  every dot: Dot<Text> {
+    if @latest_had_seen(replica, dot) and not editor.has_read_or_saved(dot) {
+      any earlier: Dot<Text> { had_seen(before.writes, earlier, dot) }
+    }
+  }
 }
 
 // No dot names two values, and no copy is ahead of a replica on that replica's own writes. These
