@@ -1,4 +1,9 @@
 // Laws about several calls. This file is only here for its proofs, and users can't import it.
+//
+// The laws about formats are in round_trips.stet, and those about whole histories are in
+// network.stet. What's in proofs/ only serves to get claims proved.
+part round_trips, proofs/instances, proofs/tally_bytes
+
 import bytes
 import json
 import ./mvregister {
@@ -231,154 +236,4 @@ pub fn keep_sending(
   }
 
   false
-}
-
-// The claims of a function that takes a closure are only proved for the closures that it's given.
-pub fn resolve_by_joining(edit note: Note, replica: Text) {
-  claim if (old note).seen_from(replica) < Int.max_value() { succeeds }
-
-  note.resolve(replica, values => values.join(" "))
-}
-
-pub data Undecided {}
-
-// This one's closure can fail.
-pub fn resolve_if_all_equal(edit note: Note, replica: Text) -> List<Text> {
-  claim if fails { identical(note, old note) }
-
-  // Nobody's text is lost, and no conflict remains.
-  claim if succeeds {
-    result.size <= 1 and every text in (old note).read().values { result.has(text) }
-  }
-
-  note.resolve(replica, values => {
-    first = values.first() else fail Undecided {}
-    if values.any(value => value != first) { fail Undecided {} }
-    first
-  })
-
-  note.read().values
-}
-
-pub fn read_sizes(note: Note) -> List<Int> {
-  claim result == note.read().values.map(value => value.size)
-
-  note.read_as(value => value.size).values
-}
-
-pub fn read_copies(note: Note) -> Reading<Text, Text> {
-  claim result == note.read()
-
-  note.read_as(value => copy value)
-}
-
-// An importer's own claim has ours proved again for its types, and these two kinds need extra
-// steps.
-pub fn merge_unusual_types(
-  edit marks: Register<Text, ()>,
-  edit by_path: Register<(List<Text>, Int), Text>,
-) {
-  marks.merge(copy marks)
-  by_path.merge(copy by_path)
-}
-
-// A tally's bytes are the only ones that are written by hand. Without gaps they're just a number's,
-// as they were before saves. With gaps they're a byte string, which holds the record of those.
-spec fn spells_tally(saved: [u8], tally: Tally) -> Bool {
-  match tally {
-    :up_to(last) => bytes.spells(saved, last)
-    :gapped(gaps) => any inner: List<u8> {
-      bytes.spells(inner, gaps.value) and bytes.spells(saved, inner)
-    }
-  }
-}
-
-pub fn write_tally(tally: Tally, edit out: List<u8>) {
-  claim out.size >= old out.size and out[..old out.size] == old out
-  claim spells_tally(out[old out.size..], tally)
-
-  bytes.encode_to(tally, edit out)
-  if tally is :gapped(gaps) {
-    // This names the byte string that `spells_tally` says exists.
-    inner = bytes.encode(gaps.value)
-    prove out == old out + bytes.written(inner)
-    prove bytes.spells(out[old out.size..], inner)
-  }
-}
-
-// The prover only learns what a reader will find by seeing it found. So these two each read
-// ahead by themselves, and then return what the real one does.
-fn read_without_gaps(saved: [u8], edit at: Int, end: Int, last: Counter) -> Tally? {
-  proved require 0 <= at <= end <= saved.size, bytes.spells(saved[at..end], last)
-  claim result == Tally.up_to(last) and at == end
-
-  var input = try bytes.In.of(saved, at)
-  _ = input.int()
-  bytes.try_decode_at<Tally>(saved, edit at)
-}
-
-fn read_with_gaps(saved: [u8], edit at: Int, end: Int, gaps: Gaps, inner: List<u8>) -> Tally? {
-  proved require 0 <= at <= end <= saved.size
-  proved require bytes.spells(inner, gaps), bytes.spells(saved[at..end], inner)
-  claim result is some(:gapped(found)) and found.value == gaps and at == end
-
-  var input = try bytes.In.of(saved, at), ahead = copy input, stop = 0
-  contents = ahead.bytes()
-  ahead.moved(edit stop)
-
-  // A byte string that isn't empty comes next, so the reader doesn't take it for a number.
-  prove contents == inner and stop == end and not inner.is_empty()
-  has_contents = input.declares_at_most(0) is none
-  prove has_contents
-
-  bytes.try_decode_at<Tally>(saved, edit at)
-}
-
-// Any tally reads back from among any other bytes, and its reader stops just where they go on.
-pub fn tally_reads_back(before: [u8], tally: Tally, after: [u8]) -> Bool {
-  claim result
-
-  var saved = copy before, at: Int = before.size
-  write_tally(tally, edit saved)
-  end = saved.size
-  saved.extend(after)
-  found = match tally {
-    :up_to(last) => read_without_gaps(saved, edit at, end, last)
-    :gapped(gaps) => read_with_gaps(saved, edit at, end, gaps.value, bytes.encode(gaps.value))
-  }
-
-  found == tally and at == end
-}
-
-// Storing or sending a register changes nothing, and nor does a context's trip to a client and
-// back. Stet's proof of its own lists doesn't apply to one that has a hand-written part, so putting
-// the tallies' bytes together with the rest is left to tests.
-pub fn register_reads_back(note: Note) {
-  claim json.try_decode<Note>(json.encode(note)) == note
-  tested claim bytes.try_decode<Note>(bytes.encode(note)) == note
-}
-
-pub fn context_reads_back(context: Context<Text>) {
-  claim json.try_decode<Context<Text>>(json.encode(context)) == context
-  tested claim bytes.try_decode<Context<Text>>(bytes.encode(context)) == context
-}
-
-pub fn reading_reads_back(reading: Reading<Text, Text>) {
-  claim json.try_decode<Reading<Text, Text>>(json.encode(reading)) == reading
-  tested claim bytes.try_decode<Reading<Text, Text>>(bytes.encode(reading)) == reading
-}
-
-// What goes into a store's row comes back whole. Like a store, these proofs need a type that has no
-// hand-written part.
-pub fn stored_register_reads_back(note: Note) {
-  claim bytes.try_decode<StoredRegister<Text, Text>>(bytes.encode(note.to_stored()))?.load() == note
-}
-
-pub fn stored_context_reads_back(context: Context<Text>) {
-  claim bytes.try_decode<StoredContext<Text>>(bytes.encode(context.to_stored()))?.load() == context
-}
-
-pub fn stored_reading_reads_back(reading: Reading<Text, Text>) {
-  claim bytes.try_decode<StoredReading<Text, Text>>(bytes.encode(reading.to_stored()))?.load()
-    == reading
 }
