@@ -22,7 +22,7 @@ one that it would have stored.
    number for each of those values, but saving for ever doesn't make it grow.
 7. A save if changed is skipped only when an equal value is all that it would replace. If I keep
    sending one value to one replica that way, each time with the context from my last, it's stored
-   once at most, until someone replaces it. That leaves out a value with a NaN, which equals nothing.
+   once at most, until someone replaces it. A value with a NaN is the exception.
 8. I can release a program that uses this package, with any identifier and value types that
    README.md allows.
 9. A change to my saved value type is checked inside a register as it is inside a list. The checks

@@ -1,5 +1,5 @@
-# What the scripts in test/ and slow/ share. They read this from the project's top, and it moves them
-# to a folder of their own. It has no #! line, so `stet test` doesn't run it.
+# What the scripts in test/ and slow/ share. They read this from the project's top, and it moves
+# them to a folder of their own. It has no #! line, so `stet test` doesn't run it.
 package=$PWD
 work=$(mktemp -d)
 trap 'rm -rf "$work"' EXIT
