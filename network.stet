@@ -262,6 +262,11 @@ pub fn Network.save_if_changed(edit self, replica: Text, editor: Size, value: Te
     @editors.push(next)
   }
 
+  // Without this, it takes a long search to see that each replica still knows of its own writes.
+  prove every dot, _ in @writes {
+    if dot.replica == replica { note.has_seen(dot) } else { (old self).knows_of(dot.replica, dot) }
+  }
+
   @replicas[replica] = note
   sent.is_stored
 }
