@@ -24,19 +24,16 @@ fn Context.is_within(self, other: Context<R>) -> Bool {
     if @covers(dot) { other.covers(dot) }
   }
 
-  for covered in @latest {
-    prove @covers(Dot { replica: covered.replica, counter: covered.counter.last() })
-    at = other.position_of(covered.replica) else return false
-    prove every counter: Counter {
-      @covers(Dot { replica: covered.replica, counter }) == covered.counter.includes(counter)
-        and other.covers(Dot { replica: covered.replica, counter })
-          == other.latest[at].counter.includes(counter)
-    }
+  @latest.all(covered => other.covers_all(covered))
+}
 
-    if not covered.counter.is_within(other.latest[at].counter) { return false }
+fn Context.covers_all(self, writes: Covered<R>) -> Bool {
+  claim result == every counter: Counter {
+    if writes.counter.includes(counter) { @covers(Dot { replica: writes.replica, counter }) }
   }
 
-  true
+  at = @position_of(writes.replica) else return false
+  writes.counter.is_within(@latest[at].counter)
 }
 
 // This is private so that a context always comes with the values that it covers. One that was taken
