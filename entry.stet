@@ -111,6 +111,8 @@ fn merged_with_gaps<R: Key + Ordered + Copy + Owned, V: Owned>(
   their_numbers = theirs.numbers()
   var survivors = numbered(our_numbers, take ours.values)
   var unseen = numbered(their_numbers, take theirs.values)
+
+  // Each list starts with all of its entry's values.
   prove is_listing_of(survivors, a) and is_listing_of(unseen, b)
   survivors.retain(
     write => not theirs.counter.has(write.number) or is_listed(their_numbers, write.number)

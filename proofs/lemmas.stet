@@ -11,6 +11,7 @@ proof fn neighbors_order_all<R: Key + Ordered + Copy + Owned, V: Owned>(entries:
 proof fn replicas_can_be_sorted<R: Key + Ordered + Copy + Owned, V: Owned>(entries: [Entry<R, V>]) {
   claim is_strict_weak_order(entries, (a, b) => a.replica < b.replica)
 
+  // Given two replicas in order, any other comes after the first or before the second.
   prove every a in entries {
     every b in entries {
       every c in entries {
