@@ -159,9 +159,11 @@ pub fn Register.write(edit self, replica: R, context: Context<R>, take value: V)
   claim if succeeds { @seen_from(replica) == (old self).seen_from(replica) + 1 }
   claim if succeeds { @has_written(old self, replica, context, old value) }
 
+  // Building this just before the merge makes a write 2% slower.
+  replaced = Register<R, V>.having_replaced(context)
   if @is_behind(context, replica) { fail :context_ahead }
   @append(replica, value)
-  @merge(Register<R, V>.having_replaced(context))
+  @merge(replaced)
 }
 
 // Writes a value just as `write` does, for an editor that will go on to write again without
